@@ -1,0 +1,20 @@
+// The text that may be printed in a paper's credits.
+import unicode
+
+pub type Line = Text
+  where it.char_count() <= 200 and is_printable(it),
+    "must be one line of up to 200 characters, with no space at either end"
+
+pub type FilledLine = Line where it.char_list().any(is_letter_or_digit), "needs a letter or a digit"
+
+fn is_printable(text: Str) -> Bool {
+  text == unicode.trim(text) and not text.char_list().any(char => char.is_unsafe_to_print())
+}
+
+pub fn is_letter_or_digit(char: Char) -> Bool { unicode.is_letter(char) or unicode.is_digit(char) }
+
+expect Line.of("") is not none
+expect Line.of(each(" Smith", "Smith\u{a0}", "a\nb", "a\u{202e}b", "a\u{0}b")) is none
+expect Line.of("é".repeat(200)) is not none and Line.of("é".repeat(201)) is none
+expect FilledLine.of(each("O'Neil", "王", "80NM0018")) is not none
+expect FilledLine.of(each("", "-", "\u{200b}", " Smith")) is none

@@ -1,0 +1,11 @@
+// What the service knows about the team, as plain values.
+import json { Json }
+import sql { Row }
+import ./lines { FilledLine, Line }
+
+pub type PersonId = distinct Int
+pub PersonId is Json
+pub PersonId is Row
+
+// Someone who has a single name leaves `given` empty.
+pub data Name is Json, Row { given: Line, family: FilledLine }
