@@ -1,0 +1,127 @@
+// Abbreviates an author's name, as far as it can be without being taken for a co-author's.
+import json { Json }
+import unicode
+import ./lines
+import ./team { Name }
+
+// `key` is equal for texts that a reader couldn't tell apart, such as "J.-P. Roy" and "J. P. ROY".
+pub type Form { pub readonly text: Text, key: Text }
+  claim @key == key_of(@text)
+
+// The ways to print one name: "J.S.", "J. Smith" and "Jane Smith".
+pub data Forms { initials: Form, short: Form, full: Form }
+
+// How one paper prints a name, in its author list and in its funding credits.
+pub data Printed is Json { byline: Text, in_funding: Text }
+
+// Returns the shortest forms of the name at `at` that fit none of the co-authors. An author list
+// always has the family name. Only their positions tell namesakes apart.
+pub fn printed(authors: [Forms], at: Size) -> Printed {
+  require at < authors.size
+  claim result.byline
+    == if could_be_another(authors, at, authors[at].short) {
+      authors[at].full.text
+    } else {
+      authors[at].short.text
+    }
+
+  // A funding credit without a position can only mean one author.
+  claim result.in_funding == with_position(authors[at], at)
+    or means_only(authors, at, authors[at].initials, result.in_funding)
+    or means_only(authors, at, authors[at].short, result.in_funding)
+    or means_only(authors, at, authors[at].full, result.in_funding)
+
+  own = authors[at]
+  byline = if is_ambiguous(authors, at, own.short) { own.full } else { own.short }
+  in_funding = if not is_ambiguous(authors, at, own.initials) {
+    own.initials.text
+  } else if not is_ambiguous(authors, at, byline) {
+    byline.text
+  } else {
+    with_position(own, at)
+  }
+
+  Printed { byline: byline.text, in_funding }
+}
+
+// Two entries of an author list look the same only if neither has anything left to spell out.
+pub proof fn abbreviations_differ(authors: [Forms], one: Size, other: Size) {
+  require one < authors.size, other < authors.size, one != other
+  claim if printed(authors, one).byline == printed(authors, other).byline {
+    authors[one].full.text == authors[other].full.text
+  }
+}
+
+spec fn could_be_another(authors: [Forms], at: Int, form: Form) -> Bool {
+  any other in 0..authors.size {
+    other != at
+      and (authors[other].initials.key == form.key
+        or authors[other].short.key == form.key
+        or authors[other].full.key == form.key)
+  }
+}
+
+spec fn means_only(authors: [Forms], at: Int, form: Form, text: Text) -> Bool {
+  text == form.text and not could_be_another(authors, at, form)
+}
+
+fn is_ambiguous(authors: [Forms], at: Size, form: Form) -> Bool {
+  claim result == could_be_another(authors, at, form)
+
+  for other, forms in authors {
+    if other != at and forms.has_key(form.key) { return true }
+  }
+
+  false
+}
+
+fn Forms.has_key(self, key: Str) -> Bool {
+  key == @initials.key or key == @short.key or key == @full.key
+}
+
+fn with_position(own: Forms, at: Size) -> Text { "{own.full.text} (author {at + 1})" }
+
+pub fn forms_of(name: Name) -> Forms {
+  Forms {
+    initials: form_of(abbreviate(name.given, "") + abbreviate(name.family, "")),
+    short: form_of("{abbreviate(name.given, " ")} {name.family}".trim()),
+    full: form_of("{name.given} {name.family}".trim()),
+  }
+}
+
+fn form_of(text: Str) -> Form { Form { text, key: key_of(text) } }
+
+fn key_of(text: Str) -> Text {
+  var visible = ""
+  for char in unicode.name_key(text).chars {
+    if not unicode.is_default_ignorable(char) { visible.push_char(char) }
+  }
+
+  parts = unicode.split_where(visible, char => {
+    char.is_space() or unicode.is_punctuation_or_symbol(char)
+  })
+
+  parts.filter(part => not part.is_empty()).join(" ")
+}
+
+// "Jean-Paul Henri" becomes "J.-P. H.", with `separator` between the words.
+fn abbreviate(text: Str, separator: Str) -> Text {
+  words = unicode.words(text).map(word => {
+    halves = unicode.split_where(word, char => char is '-' | '\u{2010}' | '\u{2011}')
+    join_filled(halves.map(half => join_filled(half.split('.').map(initial), separator)), "-")
+  })
+
+  join_filled(words, separator)
+}
+
+fn join_filled(parts: [Text], separator: Str) -> Text {
+  parts.filter(part => not part.is_empty()).join(separator)
+}
+
+// A script that has no capitals has no initials either, so its words stay whole.
+fn initial(word: Str) -> Text {
+  (_, letters) = unicode.split_prefix_where(word, char => not lines.is_letter_or_digit(char))
+  first = letters.char_list().first() else return ""
+  if not unicode.is_upper(first) and not unicode.is_lower(first) { return letters }
+  "{unicode.first_graphemes(letters, 1)}."
+}

@@ -1,0 +1,50 @@
+fn texts_of(given: Str, family: Str) -> List<Text> {
+  forms = forms_of(Name { given, family })
+  [forms.initials.text, forms.short.text, forms.full.text]
+}
+
+expect texts_of("Jane", "Smith") == ["J.S.", "J. Smith", "Jane Smith"]
+expect texts_of("Jean-Paul Henri", "Roy") == ["J.-P.H.R.", "J.-P. H. Roy", "Jean-Paul Henri Roy"]
+expect texts_of("J.R.", "Lloyd-Jones") == ["J.R.L.-J.", "J. R. Lloyd-Jones", "J.R. Lloyd-Jones"]
+expect texts_of("Tonie", "van Dam") == ["T.v.D.", "T. van Dam", "Tonie van Dam"]
+expect texts_of("E\u{301}va", "Kis") == ["E\u{301}.K.", "E\u{301}. Kis", "E\u{301}va Kis"]
+expect texts_of("Robert (Bob)", "Fry") == ["R.B.F.", "R. B. Fry", "Robert (Bob) Fry"]
+expect texts_of("", "Sukarno") == ["S.", "Sukarno", "Sukarno"]
+expect texts_of("小明", "王") == ["小明王", "小明 王", "小明 王"]
+
+fn print_names(names: [(Str, Str)]) -> List<Printed> {
+  authors = names.map(((given, family)) => forms_of(Name { given, family }))
+  List.filled_by(authors.size, at => printed(authors, at))
+}
+
+fn bylines(names: [(Str, Str)]) -> Text { print_names(names).map(name => name.byline).join(", ") }
+
+fn in_funding(names: [(Str, Str)]) -> Text {
+  print_names(names).map(name => name.in_funding).join(", ")
+}
+
+test "only ambiguous initials are expanded, and only as far as they need" {
+  names = [("Jane", "Smith"), ("John", "Smith"), ("Jun", "Sato"), ("Ann", "Smith")]
+  expect bylines(names) == "Jane Smith, John Smith, J. Sato, A. Smith"
+  expect in_funding(names) == "Jane Smith, John Smith, J. Sato, A.S."
+}
+
+test "case, punctuation, invisible characters and an accent's encoding tell nobody apart" {
+  family = each("LE ROY", "Le-Roy", "Le\u{a0}Roy", "Le R\u{200b}oy")
+  expect bylines([("Jane", "Le Roy"), ("John", family)]) == "Jane Le Roy, John {family}"
+  expect bylines([("Jean-Paul", "Roy"), ("Jo Pat", "Roy")]) == "Jean-Paul Roy, Jo Pat Roy"
+  expect bylines([("Émile", "Kis"), ("E\u{301}va", "Kis")]) == "Émile Kis, E\u{301}va Kis"
+}
+
+test "names that spelling out can't tell apart get their positions in a funding credit" {
+  namesakes = [("Wei", "Wang"), ("Wei", "Wang")]
+  expect bylines(namesakes) == "Wei Wang, Wei Wang"
+  expect in_funding(namesakes) == "Wei Wang (author 1), Wei Wang (author 2)"
+  expect in_funding([("J.", "Smith"), ("John", "Smith")]) == "J. Smith (author 1), John Smith"
+}
+
+test "any name can be printed" (name: Name) {
+  forms = forms_of(name)
+  expect not forms.initials.text.is_empty()
+  expect forms.short.text.ends_with(name.family) and forms.full.text.ends_with(name.family)
+}
