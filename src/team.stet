@@ -9,3 +9,10 @@ pub PersonId is Row
 
 // Someone who has a single name leaves `given` empty.
 pub data Name is Json, Row { given: Line, family: FilledLine }
+
+pub type InstitutionId = distinct Int
+pub InstitutionId is Json
+pub InstitutionId is Row
+
+// An institution may employ people, fund them, or both.
+pub data Institution is Json, Row { id: InstitutionId, name: Text, address: Text }

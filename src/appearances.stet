@@ -1,0 +1,38 @@
+// The order that authors, affiliations and grants all follow.
+
+// Returns each item once, in the earliest of its positions.
+pub fn first_appearances<T: Key + Copy + Owned>(items: [T]) -> List<T> {
+  claim are_first_appearances(result, items)
+
+  var seen = Set<T>(), firsts = List<T>()
+  for at, item in items {
+    invariant every any_item: T { seen.has(any_item) == firsts.has(any_item) }
+    invariant every earlier in items[..at] { firsts.has(earlier) }
+    invariant every first in firsts { position_in(items, first) < at }
+    invariant follow_order_of(firsts, items)
+
+    if seen.add(item) { firsts.push(item) }
+  }
+
+  firsts
+}
+
+pub spec fn are_first_appearances<T: Exact>(firsts: [T], items: [T]) -> Bool {
+  (every item in items { firsts.has(item) })
+    and (every first in firsts { items.has(first) })
+    and firsts.all_distinct(first => first)
+    and follow_order_of(firsts, items)
+}
+
+spec fn follow_order_of<T: Exact>(firsts: [T], items: [T]) -> Bool {
+  every later in 0..firsts.size {
+    every earlier in 0..later {
+      position_in(items, firsts[earlier]) < position_in(items, firsts[later])
+    }
+  }
+}
+
+spec fn position_in<T: Exact>(items: [T], item: T) -> Int { items.find(item) else items.size }
+
+expect first_appearances([3, 1, 3, 2, 1]) == [3, 1, 2]
+expect first_appearances(List<Int>()) == []
