@@ -16,3 +16,6 @@ pub InstitutionId is Row
 
 // An institution may employ people, fund them, or both.
 pub data Institution is Json, Row { id: InstitutionId, name: Text, address: Text }
+
+// Two people hold the same grant if they give the same funder and award number.
+pub data Grant is Json { funder: Institution, award: Text }
