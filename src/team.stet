@@ -19,3 +19,11 @@ pub data Institution is Json, Row { id: InstitutionId, name: Text, address: Text
 
 // Two people hold the same grant if they give the same funder and award number.
 pub data Grant is Json { funder: Institution, award: Text }
+
+// Both lists are in the order that the member chose.
+pub data Profile is Json {
+  id: PersonId,
+  name: Name,
+  affiliations: List<Institution> = [],
+  grants: List<Grant> = [],
+}

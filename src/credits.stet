@@ -1,0 +1,60 @@
+// A paper's complete credits: its author list, numbered affiliations and funding.
+import json { Json }
+import ./affiliations { Affiliation }
+import ./appearances { first_appearances }
+import ./funding
+import ./names
+import ./team { Name, PersonId, Profile }
+
+pub data Author is Json {
+  person_id: PersonId,
+  name: Name,
+  printed: names.Printed,
+  marks: List<Int>,
+}
+
+pub data Credits is Json {
+  authors: List<Author>,
+  affiliations: List<Affiliation>,
+  funding: List<funding.Credit>,
+}
+
+// `listed` is in the lead's order. It has someone twice if two of its people have been merged.
+pub fn build(listed: [Profile]) -> Credits {
+  claim describe(result, first_appearances(listed))
+  claim every at, author in result.authors {
+    author.printed == names.printed(forms_of(first_appearances(listed)), at)
+  }
+
+  people = first_appearances(listed)
+  forms = forms_of(people)
+  numbering = affiliations.number(people.map(person => person.affiliations))
+  Credits {
+    authors: List.filled_by(people.size, at => Author {
+      person_id: people[at].id,
+      name: people[at].name,
+      printed: names.printed(forms, at),
+      marks: numbering.marks[at],
+    }),
+    affiliations: numbering.affiliations,
+    funding: funding.gather(people.map(person => person.grants)),
+  }
+}
+
+fn forms_of(people: [Profile]) -> List<names.Forms> {
+  people.map(person => names.forms_of(person.name))
+}
+
+spec fn describe(credits: Credits, people: [Profile]) -> Bool {
+  credits.authors.size == people.size
+    and affiliations.is_numbered(
+      credits.affiliations,
+      people.map(person => person.affiliations).flatten(),
+    )
+    and funding.credits_exactly(credits.funding, people.map(person => person.grants))
+    and every at, author in credits.authors {
+      author.person_id == people[at].id
+        and author.name == people[at].name
+        and affiliations.point_to(author.marks, credits.affiliations, people[at].affiliations)
+    }
+}

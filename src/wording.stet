@@ -1,0 +1,48 @@
+// Writes credits out as text that can be pasted into a manuscript.
+import json { Json }
+import ./affiliations { Affiliation }
+import ./credits { Author, Credits }
+import ./funding
+
+pub data Wording is Json { authors: Text, affiliations: List<Text>, funding: Text }
+
+pub fn of(paper: Credits) -> Wording {
+  Wording {
+    authors: in_a_series(paper.authors.map(with_marks)),
+    affiliations: paper.affiliations.map(affiliation_line),
+    funding: acknowledgment(paper),
+  }
+}
+
+fn with_marks(author: Author) -> Text {
+  if author.marks.is_empty() { return author.printed.byline }
+  "{author.printed.byline} [{author.marks.map(mark => "{mark}").join(",")}]"
+}
+
+fn affiliation_line(entry: Affiliation) -> Text {
+  line = "[{entry.number}] {entry.institution.name}"
+  if entry.institution.address.is_empty() { line } else { "{line}, {entry.institution.address}" }
+}
+
+fn acknowledgment(paper: Credits) -> Text {
+  if paper.funding.is_empty() { return "" }
+
+  var funders = List<Text>()
+  for funder, awards in paper.funding.group_by(credit => credit.grant.funder) {
+    funders.push(
+      "{funder.name} ({awards.map(credit => award_phrase(credit, paper.authors)).join("; ")})"
+    )
+  }
+
+  "This work was supported by {in_a_series(funders)}."
+}
+
+fn award_phrase(credit: funding.Credit, authors: [Author]) -> Text {
+  holders = credit.holders.map(position => authors[position - 1].printed.in_funding)
+  "{credit.grant.award} to {in_a_series(holders)}"
+}
+
+fn in_a_series(items: [Text]) -> Text {
+  if items.size <= 2 { return items.join(" and ") }
+  "{items[..items.size - 1].join(", ")} and {items[items.size - 1]}"
+}
