@@ -1,11 +1,15 @@
 // Who is calling, and which rows they may reach. A statement takes each table from one of these
 // functions, and those that allow a write ask for a caller who has passed the check for it.
 
+import error
 import keys
-import sql
+import sql { Row }
 import server/auth
-import server/http { Staff }
+import server/db { Tx }
+import server/http { MaybeStaff, Staff }
 import server/tables
+import server/verbs
+import ./team { PersonId }
 
 // ## Signing in
 
@@ -16,13 +20,22 @@ pub type Administrator = Staff<Text>
 
 const administrator_id: Str = "administrator"
 
-// The administrator's token is a setting.
+data PersonKey is Row { id: PersonId }
+
+// The administrator's token is a setting. A member's is stored, as its hash.
 pub fn sign_in(request: http.SignInRequest, admin_token: keys.Key) -> auth.SignIn<Text> {
   proof = auth.verify_key("ADMIN_TOKEN", request.bearer(), admin_token) catch e {
     return auth.key_unavailable(e)
   }
 
-  auth.by_proof_lookup(proof, _ => :found(copy administrator_id, Int(Role.administrator)))
+  if proof is not none {
+    return auth.by_proof_lookup(proof, _ => :found(copy administrator_id, Int(Role.administrator)))
+  }
+
+  auth.by_hash(request.bearer(), hash => {
+    owner = People.whole().find_by_token<PersonKey>("token_hash", hash) else return :unknown
+    :found("{owner.id}", Int(Role.member))
+  })
 }
 
 // ## People
@@ -30,4 +43,27 @@ pub fn sign_in(request: http.SignInRequest, admin_token: keys.Key) -> auth.SignI
 pub type People {}
 People is tables.Shared { name = "person" }
 
+pub fn people() -> sql.Rows<People> { People.rows().read_only() }
+
 pub fn people_to_manage(_: Administrator) -> sql.Writable<People, sql.Everyone> { People.rows() }
+
+// The administrator, or the member whom the path names.
+pub check ProfileEditor { pub person: PersonId }
+
+data PersonPath { id: PersonId }
+
+pub ProfileEditor is verbs.Caller<Text> {
+  checks = ["self or administrator"]
+  fn admit(take by: MaybeStaff<Text>, given: PersonPath, edit tx: Tx) -> ProfileEditor {
+    person = error.found(tx.find<PersonKey>(people(), given.id)).id
+    if by.staff is none and by.caller.id != "{person}" {
+      fail error.forbidden("That profile is someone else's.")
+    }
+
+    ProfileEditor { person }
+  }
+}
+
+pub fn person_to_edit(editor: ProfileEditor) -> sql.Writable<People, sql.Everyone> {
+  People.rows().where("id = {editor.person}")
+}

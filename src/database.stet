@@ -21,5 +21,6 @@ pub Migrations is db.Schema {
           family text not null)
         """,
     ),
+    db.step("add_token", "alter table person add column token_hash bytea unique"),
   ]
 }

@@ -1,14 +1,29 @@
 // The routes for the team's members.
 import json { Json }
 import sql { Row }
-import server/db { Tx }
-import server/http { Created }
+import server/auth
+import server/db { Page, Tx }
+import server/http { Created, SignedIn }
+import server/owned
 import server/row
 import server/verbs { Verbs }
-import ./access { Administrator }
+import ./access { Administrator, ProfileEditor }
 import ./team { Name, PersonId }
 
-pub fn add_routes(edit router: http.Router<Text>) { router.change("POST /people", add) }
+pub fn add_routes(edit router: http.Router<Text>) {
+  router.read("GET /people", list)
+  router.change("POST /people", add)
+  router.change("PUT /people/:id/name", rename)
+
+  // A token is never stored, so a retry can't be sent the same one. It gets a new one.
+  router.change("POST /people/:id/token", replace_token, key: :ignored)
+}
+
+data Person is Json, Row { id: PersonId, name: Name }
+
+fn list(_: SignedIn<Text>, paging: owned.Wanted<100>) -> Page<Person> {
+  db.page<Person>(access.people(), "id", paging.page())
+}
 
 data Added is Json, Row { id: PersonId }
 
@@ -17,4 +32,19 @@ fn add(admin: Administrator, edit tx: Tx, name: Name) -> Created<Added> {
     insert into {access.people_to_manage(admin)} (given, family)
     values ({name.given}, {name.family}) returning *
     """)))
+}
+
+fn rename(editor: ProfileEditor, edit tx: Tx, name: Name) {
+  tx.must_change(
+    "update {access.person_to_edit(editor)} set given = {name.given}, family = {name.family}"
+  )
+}
+
+// The member's last token stops working.
+fn replace_token(admin: Administrator, edit tx: Tx, id: PersonId) -> http.Response {
+  token = auth.new_token()
+  tx.must_change(
+    "update {access.people_to_manage(admin)} set token_hash = {token.hash} where id = {id}"
+  )
+  http.json_with_token(201, "token", token)
 }

@@ -25,3 +25,15 @@ pub fn admin() -> TestClient { with_token("admin", admin_token) }
 pub fn name_json(given: Str, family: Str) -> Text {
   json.object().put("given", given).put("family", family).finish()
 }
+
+pub data Colleague { id: Int, client: TestClient }
+
+pub fn add_member(given: Str, family: Str) -> Colleague {
+  id = admin().post("/people", name_json(given, family)).int_at("id")
+  token = admin().post("/people/{id}/token", "").text_at("token")
+  Colleague { id, client: with_token("{given}{id}", token) }
+}
+
+pub fn Colleague.rename(self, given: Str, family: Str) {
+  expect @client.put("/people/{@id}/name", name_json(given, family)).status() == 204
+}
