@@ -7,9 +7,10 @@ import sql { Row }
 import server/auth
 import server/db { Tx }
 import server/http { MaybeStaff, Staff }
+import server/row
 import server/tables
 import server/verbs
-import ./team { PersonId }
+import ./team { InstitutionId, PersonId }
 
 // ## Signing in
 
@@ -66,4 +67,25 @@ pub ProfileEditor is verbs.Caller<Text> {
 
 pub fn person_to_edit(editor: ProfileEditor) -> sql.Writable<People, sql.Everyone> {
   People.rows().where("id = {editor.person}")
+}
+
+// ## Institutions
+
+pub type Institutions {}
+Institutions is tables.Shared { name = "institution" }
+
+pub fn institutions() -> sql.Rows<Institutions> { Institutions.rows().read_only() }
+
+pub fn institutions_to_manage(_: Administrator) -> sql.Writable<Institutions, sql.Everyone> {
+  Institutions.rows()
+}
+
+// Anyone may add one. They aren't given the rows, since an edit would change other people's
+// credits.
+pub fn add_institution(edit tx: Tx, name: Str, address: Str) -> InstitutionId {
+  row.required(
+    tx.execute_one<InstitutionId>(
+      "insert into {Institutions.rows()} (name, address) values ({name}, {address}) returning id"
+    )
+  )
 }

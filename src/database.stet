@@ -22,5 +22,14 @@ pub Migrations is db.Schema {
         """,
     ),
     db.step("add_token", "alter table person add column token_hash bytea unique"),
+    db.step(
+      "create_institution",
+      """
+        create table institution (
+          id bigserial primary key,
+          name text not null,
+          address text not null)
+        """,
+    ),
   ]
 }
