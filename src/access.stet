@@ -89,3 +89,23 @@ pub fn add_institution(edit tx: Tx, name: Str, address: Str) -> InstitutionId {
     )
   )
 }
+
+// ## Affiliations and grants
+
+pub type Affiliations {}
+Affiliations is tables.Shared { name = "affiliation" }
+
+pub fn affiliations() -> sql.Rows<Affiliations> { Affiliations.rows().read_only() }
+
+pub fn affiliations_to_edit(editor: ProfileEditor) -> sql.Writable<Affiliations, sql.Everyone> {
+  Affiliations.rows().restrict_to("person_id = {editor.person}")
+}
+
+pub type Grants {}
+Grants is tables.Shared { name = "held_grant" }
+
+pub fn grants() -> sql.Rows<Grants> { Grants.rows().read_only() }
+
+pub fn grants_to_edit(editor: ProfileEditor) -> sql.Writable<Grants, sql.Everyone> {
+  Grants.rows().restrict_to("person_id = {editor.person}")
+}

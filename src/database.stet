@@ -31,5 +31,21 @@ pub Migrations is db.Schema {
           address text not null)
         """,
     ),
+    db.step(
+      "create_profile_lists",
+      """
+        create table affiliation (
+          person_id bigint not null references person,
+          position integer not null,
+          institution_id bigint not null references institution,
+          primary key (person_id, position));
+        create table held_grant (
+          person_id bigint not null references person,
+          position integer not null,
+          funder_id bigint not null references institution,
+          award text not null,
+          primary key (person_id, position))
+        """,
+    ),
   ]
 }

@@ -10,12 +10,14 @@ import server/db { Db }
 import server/http
 import ./access { Role }
 import ./database
+import ./profiles
 import ./institutions
 import ./people
 
 fn add_routes(edit router: http.Router<Text>) {
   people.add_routes(edit router)
   institutions.add_routes(edit router)
+  profiles.add_routes(edit router)
   router.health("/healthz", () => true)
 }
 

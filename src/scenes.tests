@@ -6,6 +6,7 @@ import server/scenarios { TestClient, as_user }
 import server/test_db
 import ./database
 import ./main
+import ./team { Profile }
 
 const admin_token: Str = "the admin's token for tests"
 
@@ -36,4 +37,30 @@ pub fn add_member(given: Str, family: Str) -> Colleague {
 
 pub fn Colleague.rename(self, given: Str, family: Str) {
   expect @client.put("/people/{@id}/name", name_json(given, family)).status() == 204
+}
+
+pub fn add_institution(name: Str) -> Int {
+  admin().post("/institutions", json.object().put("name", name).finish()).int_at("id")
+}
+
+pub fn affiliations_json(ids: [Int]) -> Text { json.object().put("institution_ids", ids).finish() }
+
+data SentGrant is json.Json { funder_id: Int, award: Text }
+
+pub fn grants_json(grants: [(Int, Str)]) -> Text {
+  json.object()
+    .put("grants", grants.map(((funder_id, award)) => SentGrant { funder_id, award }))
+    .finish()
+}
+
+pub fn Colleague.set_affiliations(self, ids: [Int]) {
+  expect @client.put("/people/{@id}/affiliations", affiliations_json(ids)).status() == 204
+}
+
+pub fn Colleague.set_grants(self, grants: [(Int, Str)]) {
+  expect @client.put("/people/{@id}/grants", grants_json(grants)).status() == 204
+}
+
+pub fn Colleague.profile(self) -> Profile {
+  json.decode<Profile>(admin().get("/people/{@id}").body)
 }

@@ -1,0 +1,107 @@
+// Each member's affiliations and grants.
+import error
+import json { Json }
+import sql { Row }
+import server/db { Tx }
+import server/http { SignedIn }
+import server/verbs { Verbs }
+import ./access { ProfileEditor }
+import ./appearances { first_appearances }
+import ./lines { FilledLine }
+import ./team { Grant, Institution, InstitutionId, Name, PersonId, Profile }
+
+const max_affiliations = 20
+const max_grants = 20
+
+pub fn add_routes(edit router: http.Router<Text>) {
+  router.query("GET /people/:id", show)
+  router.change("PUT /people/:id/affiliations", set_affiliations)
+  router.change("PUT /people/:id/grants", set_grants)
+}
+
+// ## Reading
+
+fn show(_: SignedIn<Text>, edit tx: Tx, id: PersonId) -> Profile { load(edit tx, [id])[0] }
+
+data PersonRow is Row { id: PersonId, name: Name }
+data AffiliationRow is Row { person_id: PersonId, institution: Institution }
+data GrantRow is Row { person_id: PersonId, funder: Institution, award: Text }
+
+// Returns a profile for each id, in the same order. It fails with 404 if one is nobody's.
+pub fn load(edit tx: Tx, ids: [PersonId]) -> List<Profile> {
+  people =
+    tx.all<PersonRow>("select id, given, family from {access.people()} where id = any({ids})")
+  affiliations = tx.all<AffiliationRow>("""
+    select person_id, institution.id, institution.name, institution.address
+    from {access.affiliations()}
+    join {access.institutions()} on institution.id = institution_id
+    where person_id = any({ids}) order by position
+    """)
+  grants = tx.all<GrantRow>("""
+    select person_id, institution.id, institution.name, institution.address, award
+    from {access.grants()}
+    join {access.institutions()} on institution.id = funder_id
+    where person_id = any({ids}) order by position
+    """)
+
+  var profiles = Map.of(people, person => (person.id, Profile { id: person.id, name: person.name }))
+  for row in affiliations {
+    _ = profiles[row.person_id].affiliations.push_unique(row.institution)
+  }
+
+  for row in grants {
+    _ = profiles[row.person_id].grants.push_unique(Grant { funder: row.funder, award: row.award })
+  }
+
+  ids.map(id => error.found(profiles.get(id)))
+}
+
+// ## Writing
+
+data NewAffiliations is Json { institution_ids: List<InstitutionId> }
+data StoredAffiliation is Row { person_id: PersonId, position: Int, institution_id: InstitutionId }
+
+fn set_affiliations(editor: ProfileEditor, edit tx: Tx, new: NewAffiliations) {
+  ids = first_appearances(new.institution_ids)
+  error.check(
+    ids.size <= max_affiliations,
+    "A person may have up to {max_affiliations} affiliations.",
+    code: "too_many",
+  )
+  check_known(edit tx, ids)
+
+  rows = access.affiliations_to_edit(editor)
+  tx.execute("delete from {rows}")
+  for position, institution_id in ids {
+    tx.insert(rows, StoredAffiliation { person_id: editor.person, position, institution_id })
+  }
+}
+
+data NewGrant is Json, Row { funder_id: InstitutionId, award: FilledLine }
+data NewGrants is Json { grants: List<NewGrant> }
+data StoredGrant is Row { person_id: PersonId, position: Int, grant: NewGrant }
+
+fn set_grants(editor: ProfileEditor, edit tx: Tx, new: NewGrants) {
+  grants = first_appearances(new.grants)
+  error.check(
+    grants.size <= max_grants,
+    "A person may have up to {max_grants} grants.",
+    code: "too_many",
+  )
+  check_known(edit tx, grants.map(grant => grant.funder_id))
+
+  rows = access.grants_to_edit(editor)
+  tx.execute("delete from {rows}")
+  for position, grant in grants {
+    tx.insert(rows, StoredGrant { person_id: editor.person, position, grant })
+  }
+}
+
+fn check_known(edit tx: Tx, ids: [InstitutionId]) {
+  known = tx.all<InstitutionId>("select id from {access.institutions()} where id = any({ids})")
+  error.check(
+    ids.all(id => known.has(id)),
+    "There's no such institution.",
+    code: "unknown_institution",
+  )
+}
