@@ -21,7 +21,7 @@ pub type Administrator = Staff<Text>
 
 const administrator_id: Str = "administrator"
 
-data PersonKey is Row { id: PersonId }
+data PersonKey is Row { id: PersonId, current_id: PersonId }
 
 // The administrator's token is a setting. A member's is stored, as its hash.
 pub fn sign_in(request: http.SignInRequest, admin_token: keys.Key) -> auth.SignIn<Text> {
@@ -56,7 +56,7 @@ data PersonPath { id: PersonId }
 pub ProfileEditor is verbs.Caller<Text> {
   checks = ["self or administrator"]
   fn admit(take by: MaybeStaff<Text>, given: PersonPath, edit tx: Tx) -> ProfileEditor {
-    person = error.found(tx.find<PersonKey>(people(), given.id)).id
+    person = error.found(tx.find<PersonKey>(people(), given.id)).current_id
     if by.staff is none and by.caller.id != "{person}" {
       fail error.forbidden("That profile is someone else's.")
     }
@@ -64,6 +64,8 @@ pub ProfileEditor is verbs.Caller<Text> {
     ProfileEditor { person }
   }
 }
+
+pub fn as_editor(_: Administrator, person: PersonId) -> ProfileEditor { ProfileEditor { person } }
 
 pub fn person_to_edit(editor: ProfileEditor) -> sql.Writable<People, sql.Everyone> {
   People.rows().where("id = {editor.person}")

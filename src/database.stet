@@ -1,5 +1,6 @@
 // The tables.
 import server/db
+import server/db_rules
 import server/idempotency_sql
 
 pub type Migrations {}
@@ -45,6 +46,43 @@ pub Migrations is db.Schema {
           funder_id bigint not null references institution,
           award text not null,
           primary key (person_id, position))
+        """,
+    ),
+    db.step(
+      "add_merges",
+      """
+        alter table person
+          add column merged_into bigint references person,
+          add column current_id bigint not null
+            generated always as (coalesce(merged_into, id)) stored,
+          add constraint duplicate_has_no_token check (merged_into is null or token_hash is null);
+        create index on person (merged_into);
+        create index on person (current_id);
+        alter table institution
+          add column merged_into bigint references institution,
+          add column current_id bigint not null
+            generated always as (coalesce(merged_into, id)) stored;
+        create index on institution (merged_into);
+        create index on institution (current_id)
+        """,
+    ),
+    // Readers follow `current_id` just once.
+    db_rules.always(
+      "person_merges_are_flat",
+      "person",
+      """
+        not exists (
+          select 1 from person kept
+          where kept.id = person.merged_into and kept.merged_into is not null)
+        """,
+    ),
+    db_rules.always(
+      "institution_merges_are_flat",
+      "institution",
+      """
+        not exists (
+          select 1 from institution kept
+          where kept.id = institution.merged_into and kept.merged_into is not null)
         """,
     ),
   ]

@@ -15,7 +15,7 @@ pub fn add_routes(edit router: http.Router<Text>) {
 }
 
 fn list(_: SignedIn<Text>, paging: owned.Wanted<100>) -> Page<Institution> {
-  db.page<Institution>(access.institutions(), "id", paging.page())
+  db.page<Institution>(access.institutions().where("merged_into is null"), "id", paging.page())
 }
 
 data Details is Json { name: FilledLine, address: Line = "" }
@@ -28,6 +28,6 @@ fn add(_: SignedIn<Text>, edit tx: Tx, details: Details) -> Created<Added> {
 fn replace_details(admin: Administrator, edit tx: Tx, id: InstitutionId, details: Details) {
   tx.must_change("""
     update {access.institutions_to_manage(admin)}
-    set name = {details.name}, address = {details.address} where id = {id}
+    set name = {details.name}, address = {details.address} where id = {id} and merged_into is null
     """)
 }

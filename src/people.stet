@@ -22,7 +22,7 @@ pub fn add_routes(edit router: http.Router<Text>) {
 data Person is Json, Row { id: PersonId, name: Name }
 
 fn list(_: SignedIn<Text>, paging: owned.Wanted<100>) -> Page<Person> {
-  db.page<Person>(access.people(), "id", paging.page())
+  db.page<Person>(access.people().where("merged_into is null"), "id", paging.page())
 }
 
 data Added is Json, Row { id: PersonId }
@@ -43,8 +43,9 @@ fn rename(editor: ProfileEditor, edit tx: Tx, name: Name) {
 // The member's last token stops working.
 fn replace_token(admin: Administrator, edit tx: Tx, id: PersonId) -> http.Response {
   token = auth.new_token()
-  tx.must_change(
-    "update {access.people_to_manage(admin)} set token_hash = {token.hash} where id = {id}"
-  )
+  tx.must_change("""
+    update {access.people_to_manage(admin)} set token_hash = {token.hash}
+    where id = {id} and merged_into is null
+    """)
   http.json_with_token(201, "token", token)
 }

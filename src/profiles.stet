@@ -23,25 +23,33 @@ pub fn add_routes(edit router: http.Router<Text>) {
 
 fn show(_: SignedIn<Text>, edit tx: Tx, id: PersonId) -> Profile { load(edit tx, [id])[0] }
 
-data PersonRow is Row { id: PersonId, name: Name }
+data PersonRow is Row { asked_id: PersonId, id: PersonId, name: Name }
 data AffiliationRow is Row { person_id: PersonId, institution: Institution }
-data GrantRow is Row { person_id: PersonId, funder: Institution, award: Text }
+data GrantRow is Row { person_id: PersonId, funder: Institution, award: FilledLine }
 
-// Returns a profile for each id, in the same order. It fails with 404 if one is nobody's.
+// Returns a profile for each id, in the same order, with every merge followed. It fails with 404 if
+// an id is nobody's.
 pub fn load(edit tx: Tx, ids: [PersonId]) -> List<Profile> {
-  people =
-    tx.all<PersonRow>("select id, given, family from {access.people()} where id = any({ids})")
+  people = tx.all<PersonRow>("""
+    select asked.id as asked_id, kept.id, kept.given, kept.family
+    from {access.people()} asked
+    join {access.people()} kept on kept.id = asked.current_id
+    where asked.id = any({ids})
+    """)
+  current_ids = Map.of(people, person => (person.asked_id, person.id))
   affiliations = tx.all<AffiliationRow>("""
-    select person_id, institution.id, institution.name, institution.address
+    select person_id, kept.id, kept.name, kept.address
     from {access.affiliations()}
-    join {access.institutions()} on institution.id = institution_id
-    where person_id = any({ids}) order by position
+    join {access.institutions()} named on named.id = institution_id
+    join {access.institutions()} kept on kept.id = named.current_id
+    where person_id = any({current_ids.values()}) order by position
     """)
   grants = tx.all<GrantRow>("""
-    select person_id, institution.id, institution.name, institution.address, award
+    select person_id, kept.id, kept.name, kept.address, award
     from {access.grants()}
-    join {access.institutions()} on institution.id = funder_id
-    where person_id = any({ids}) order by position
+    join {access.institutions()} named on named.id = funder_id
+    join {access.institutions()} kept on kept.id = named.current_id
+    where person_id = any({current_ids.values()}) order by position
     """)
 
   var profiles = Map.of(people, person => (person.id, Profile { id: person.id, name: person.name }))
@@ -53,7 +61,7 @@ pub fn load(edit tx: Tx, ids: [PersonId]) -> List<Profile> {
     _ = profiles[row.person_id].grants.push_unique(Grant { funder: row.funder, award: row.award })
   }
 
-  ids.map(id => error.found(profiles.get(id)))
+  ids.map(id => profiles[error.found(current_ids.get(id))])
 }
 
 // ## Writing
@@ -95,6 +103,20 @@ fn set_grants(editor: ProfileEditor, edit tx: Tx, new: NewGrants) {
   for position, grant in grants {
     tx.insert(rows, StoredGrant { person_id: editor.person, position, grant })
   }
+}
+
+// Adds a duplicate's affiliations and grants after the person's own.
+pub fn absorb(editor: ProfileEditor, edit tx: Tx, duplicate: PersonId) {
+  both = load(edit tx, [editor.person, duplicate])
+  institution_ids =
+    both.flat_map(profile => profile.affiliations.map(institution => institution.id))
+  grants = both.flat_map(profile => profile.grants.map(grant => NewGrant {
+    funder_id: grant.funder.id,
+    award: grant.award,
+  }))
+
+  set_affiliations(editor, edit tx, NewAffiliations { institution_ids })
+  set_grants(editor, edit tx, NewGrants { grants })
 }
 
 fn check_known(edit tx: Tx, ids: [InstitutionId]) {

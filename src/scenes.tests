@@ -2,7 +2,7 @@
 import json
 import keys { FakeKeys }
 import server/db { Schema }
-import server/scenarios { TestClient, as_user }
+import server/scenarios { Reply, TestClient, as_user }
 import server/test_db
 import ./database
 import ./main
@@ -63,4 +63,9 @@ pub fn Colleague.set_grants(self, grants: [(Int, Str)]) {
 
 pub fn Colleague.profile(self) -> Profile {
   json.decode<Profile>(admin().get("/people/{@id}").body)
+}
+
+// `kind` is "people" or "institutions".
+pub fn merge(kind: Str, duplicate: Int, into: Int) -> Reply {
+  admin().post("/{kind}/{duplicate}/merge", json.object().put("into", into).finish())
 }

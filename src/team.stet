@@ -18,7 +18,7 @@ pub InstitutionId is Row
 pub data Institution is Json, Row { id: InstitutionId, name: Text, address: Text }
 
 // Two people hold the same grant if they give the same funder and award number.
-pub data Grant is Json { funder: Institution, award: Text }
+pub data Grant is Json { funder: Institution, award: FilledLine }
 
 // Both lists are in the order that the member chose.
 pub data Profile is Json {

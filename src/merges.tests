@@ -1,0 +1,83 @@
+import keys
+import tasks
+import server/scenarios
+import ./scenes { add_institution, add_member, admin, merge, with_server }
+
+with scenarios
+with Keys, keys.KeyChecks = scenes.test_keys()
+
+test "a merged institution takes the earlier place in a profile, through any number of merges" {
+  with_server(() => {
+    ann = add_member("Ann", "Lee")
+    (typo, long) = (add_institution("JLP"), add_institution("Jet Propulsion Lab"))
+    (gfz, jpl) = (add_institution("GFZ"), add_institution("JPL"))
+    ann.set_affiliations([typo, gfz, jpl])
+    ann.set_grants([(typo, "A"), (jpl, "B"), (long, "A")])
+
+    expect merge("institutions", typo, long).status() == 204
+    expect merge("institutions", long, jpl).status() == 204
+    expect ann.profile().affiliations.map(institution => institution.name) == ["JPL", "GFZ"]
+    expect ann.profile().grants.map(grant => "{grant.funder.name} {grant.award}")
+      == ["JPL A", "JPL B"]
+    expect admin().get("/institutions").int_at("items.size") == 2
+  })
+}
+
+test "a merged person keeps both profiles' lists, and only the kept name and token" {
+  with_server(() => {
+    (ann, twin) = (add_member("Ann", "Lee"), add_member("A.", "Li"))
+    (jpl, gfz) = (add_institution("JPL"), add_institution("GFZ"))
+    ann.set_affiliations([gfz])
+    twin.set_affiliations([jpl, gfz])
+    ann.set_grants([(gfz, "B")])
+    twin.set_grants([(jpl, "A"), (gfz, "B")])
+
+    expect merge("people", twin.id, ann.id).status() == 204
+    expect ann.profile().name.family == "Lee" and twin.profile() == ann.profile()
+    expect ann.profile().affiliations.map(institution => institution.name) == ["GFZ", "JPL"]
+    expect ann.profile().grants.map(grant => grant.award) == ["B", "A"]
+    expect ann.client.get("/people").int_at("items.size") == 1
+    expect twin.client.get("/people").status() == 401
+
+    expect ann.client.put("/people/{twin.id}/grants", scenes.grants_json([])).status() == 204
+    expect ann.profile().grants == []
+  })
+}
+
+test "a merge needs the administrator, and two different rows that are both current" {
+  kind = each("people", "institutions")
+  with_server(() => {
+    members = ["A", "B", "C"].map(name => add_member("", name))
+    for name in ["A", "B", "C"] { _ = add_institution(name) }
+
+    expect members[0].client.post("/{kind}/2/merge", `{"into":1}`).status() == 403
+    expect merge(kind, 1, 1).status() == 400
+    expect merge(kind, 1, 99).status() == 404 and merge(kind, 99, 1).status() == 404
+    expect merge(kind, 1, 2).status() == 204
+    expect merge(kind, 1, 3).status() == 409 and merge(kind, 3, 1).status() == 409
+  })
+}
+
+test "a merge that would overfill a profile is refused, and drops nothing" {
+  with_server(() => {
+    (ann, twin, nasa) = (add_member("Ann", "Lee"), add_member("A.", "Li"), add_institution("NASA"))
+    awards = List.filled_by(20, at => "N{at}")
+    ann.set_grants(awards.map(award => (nasa, award[..])))
+    twin.set_affiliations([nasa])
+    twin.set_grants([(nasa, "one more")])
+    before = (ann.profile(), twin.profile())
+
+    expect merge("people", twin.id, ann.id).text_at("code") == "too_many"
+    expect (ann.profile(), twin.profile()) == before
+  })
+}
+
+test "when two rows are merged into each other at once, one is kept" {
+  kind = each("people", "institutions")
+  with_server(() => {
+    for name in ["A", "B"] { _ = (add_member("", name), add_institution(name)) }
+    statuses = tasks.map_index(2, at => merge(kind, 1 + at, 2 - at).status())
+    expect statuses.sorted() == [204, 409]
+    expect admin().get("/{kind}").int_at("items.size") == 1
+  })
+}
