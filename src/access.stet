@@ -6,11 +6,11 @@ import keys
 import sql { Row }
 import server/auth
 import server/db { Tx }
-import server/http { MaybeStaff, Staff }
+import server/http { MaybeStaff, SignedIn, Staff }
 import server/row
 import server/tables
 import server/verbs
-import ./team { InstitutionId, PersonId }
+import ./team { InstitutionId, PaperId, PersonId }
 
 // ## Signing in
 
@@ -47,6 +47,23 @@ People is tables.Shared { name = "person" }
 pub fn people() -> sql.Rows<People> { People.rows().read_only() }
 
 pub fn people_to_manage(_: Administrator) -> sql.Writable<People, sql.Everyone> { People.rows() }
+
+// Someone who can be an author, which the administrator can't.
+pub check Member { pub id: PersonId }
+
+pub Member is verbs.Caller<Text> {
+  checks = ["member"]
+  fn admit(take by: SignedIn<Text>, _: (), edit tx: Tx) -> Member { as_member(by, edit tx) }
+}
+
+fn as_member(by: SignedIn<Text>, edit tx: Tx) -> Member {
+  id = by.id.to_int() else fail error.forbidden("The administrator can't act as an author.")
+  person = row.required(tx.find<PersonKey>(people(), id))
+
+  // A merge may have ended their token since it was checked.
+  if person.current_id != person.id { fail error.new(401, code: "merged") }
+  Member { id: person.id }
+}
 
 // The administrator, or the member whom the path names.
 pub check ProfileEditor { pub person: PersonId }
@@ -110,4 +127,66 @@ pub fn grants() -> sql.Rows<Grants> { Grants.rows().read_only() }
 
 pub fn grants_to_edit(editor: ProfileEditor) -> sql.Writable<Grants, sql.Everyone> {
   Grants.rows().restrict_to("person_id = {editor.person}")
+}
+
+// ## Papers
+
+pub type Papers {}
+Papers is tables.Shared { name = "paper" }
+
+pub type Authorships {}
+Authorships is tables.Shared { name = "authorship" }
+
+pub fn papers() -> sql.Rows<Papers> { Papers.rows().read_only() }
+
+pub fn authorships() -> sql.Rows<Authorships> { Authorships.rows().read_only() }
+
+pub fn papers_to_manage(_: Administrator) -> sql.Writable<Papers, sql.Everyone> { Papers.rows() }
+
+// It fails with 404 if there's no such paper.
+pub fn is_author(edit tx: Tx, paper: PaperId, person: PersonId) -> Bool {
+  error.found(tx.one<Bool>("""
+    select exists (
+      select 1 from {authorships()} join {people()} on person.id = authorship.person_id
+      where authorship.paper_id = paper.id and person.current_id = {person})
+    from {papers()} where id = {paper}
+    """))
+}
+
+// The lead author of the paper that the path names.
+pub check Lead { pub id: PersonId, pub paper: PaperId }
+
+data PaperPath { id: PaperId }
+
+pub Lead is verbs.Caller<Text> {
+  checks = ["member", "lead"]
+  fn admit(take by: SignedIn<Text>, given: PaperPath, edit tx: Tx) -> Lead {
+    member = as_member(by, edit tx)
+    lead = error.found(tx.one<PersonId>("""
+      select person.current_id from {papers()} join {people()} on person.id = paper.lead_id
+      where paper.id = {given.id}
+      """))
+    if lead != member.id {
+      fail error.forbidden("Only the paper's lead author may do that.")
+    }
+
+    Lead { id: member.id, paper: given.id }
+  }
+}
+
+pub fn add_paper(member: Member, edit tx: Tx, title: Str) -> Lead {
+  paper = row.required(
+    tx.execute_one<PaperId>(
+      "insert into {Papers.rows()} (title, lead_id) values ({title}, {member.id}) returning id"
+    )
+  )
+  Lead { id: member.id, paper }
+}
+
+pub fn paper_to_edit(lead: Lead) -> sql.Writable<Papers, sql.Everyone> {
+  Papers.rows().where("id = {lead.paper}")
+}
+
+pub fn authorships_to_edit(lead: Lead) -> sql.Writable<Authorships, sql.Everyone> {
+  Authorships.rows().restrict_to("paper_id = {lead.paper}")
 }

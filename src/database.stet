@@ -85,5 +85,20 @@ pub Migrations is db.Schema {
           where kept.id = institution.merged_into and kept.merged_into is not null)
         """,
     ),
+    db.step(
+      "create_paper",
+      """
+        create table paper (
+          id bigserial primary key,
+          title text not null,
+          lead_id bigint not null references person);
+        create table authorship (
+          paper_id bigint not null references paper,
+          position integer not null,
+          person_id bigint not null references person,
+          primary key (paper_id, position),
+          unique (person_id, paper_id))
+        """,
+    ),
   ]
 }

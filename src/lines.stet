@@ -7,6 +7,10 @@ pub type Line = Text
 
 pub type FilledLine = Line where it.char_list().any(is_letter_or_digit), "needs a letter or a digit"
 
+pub type Title = Text
+  where 1 <= it.char_count() <= 1000 and is_printable(it),
+    "must be one line of 1 to 1000 characters, with no space at either end"
+
 fn is_printable(text: Str) -> Bool {
   text == unicode.trim(text) and not text.char_list().any(char => char.is_unsafe_to_print())
 }

@@ -10,6 +10,8 @@ import server/db { Db }
 import server/http
 import ./access { Role }
 import ./database
+import ./drafts
+import ./papers
 import ./merges
 import ./profiles
 import ./institutions
@@ -20,6 +22,8 @@ fn add_routes(edit router: http.Router<Text>) {
   institutions.add_routes(edit router)
   profiles.add_routes(edit router)
   merges.add_routes(edit router)
+  papers.add_routes(edit router)
+  drafts.add_routes(edit router)
   router.health("/healthz", () => true)
 }
 

@@ -7,6 +7,7 @@ import server/test_db
 import ./database
 import ./main
 import ./team { Profile }
+import ./wording { Wording }
 
 const admin_token: Str = "the admin's token for tests"
 
@@ -69,3 +70,23 @@ pub fn Colleague.profile(self) -> Profile {
 pub fn merge(kind: Str, duplicate: Int, into: Int) -> Reply {
   admin().post("/{kind}/{duplicate}/merge", json.object().put("into", into).finish())
 }
+
+pub fn authors_json(ids: [Int]) -> Text { json.object().put("person_ids", ids).finish() }
+
+pub fn Colleague.set_authors(self, paper: Str, authors: [Colleague]) {
+  body = authors_json(authors.map(author => author.id))
+  expect @client.put("{paper}/authors", body).status() == 204
+}
+
+// Returns the path of a new draft, which the first author leads.
+pub fn start_paper(authors: [Colleague]) -> Text {
+  id = authors[0].client.post("/papers", `{"title":"Gravity"}`).int_at("id")
+  authors[0].set_authors("/papers/{id}", authors)
+  "/papers/{id}"
+}
+
+pub fn wording_of(paper: Str) -> Wording {
+  json.decode<Wording>(admin().get(paper).json_at("text"))
+}
+
+pub fn byline(paper: Str) -> Text { wording_of(paper).authors }

@@ -27,3 +27,7 @@ pub data Profile is Json {
   affiliations: List<Institution> = [],
   grants: List<Grant> = [],
 }
+
+pub type PaperId = distinct Int
+pub PaperId is Json
+pub PaperId is Row

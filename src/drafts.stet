@@ -1,0 +1,67 @@
+// The routes by which a lead author starts a paper and chooses its authors.
+import error
+import json { Json }
+import sql { Row }
+import server/db { Tx }
+import server/http { Created }
+import server/verbs { Verbs }
+import ./access { Administrator, Lead, Member }
+import ./appearances { first_appearances }
+import ./lines { Title }
+import ./team { PaperId, PersonId }
+
+const max_authors = 500
+
+pub fn add_routes(edit router: http.Router<Text>) {
+  router.change("POST /papers", start)
+  router.change("PUT /papers/:id/title", set_title)
+  router.change("PUT /papers/:id/authors", set_authors)
+  router.change("PUT /papers/:id/lead", set_lead)
+}
+
+data NewTitle is Json { title: Title }
+data Added is Json { id: PaperId }
+
+fn start(member: Member, edit tx: Tx, new: NewTitle) -> Created<Added> {
+  lead = access.add_paper(member, edit tx, new.title)
+  set_authors(lead, edit tx, NewAuthors { person_ids: [member.id] })
+  Created(Added { id: lead.paper })
+}
+
+fn set_title(lead: Lead, edit tx: Tx, new: NewTitle) {
+  tx.must_change("update {access.paper_to_edit(lead)} set title = {new.title}")
+}
+
+data NewAuthors is Json { person_ids: List<PersonId> }
+data Authorship is Row { paper_id: PaperId, position: Int, person_id: PersonId }
+
+fn set_authors(lead: Lead, edit tx: Tx, new: NewAuthors) {
+  ids = first_appearances(new.person_ids)
+  error.check(
+    ids.size <= max_authors,
+    "A paper may have up to {max_authors} authors.",
+    code: "too_many",
+  )
+  current_ids = tx.all<PersonId>("select current_id from {access.people()} where id = any({ids})")
+  error.check(current_ids.size == ids.size, "There's no such person.", code: "unknown_person")
+  error.check(current_ids.has(lead.id), "The lead has to be an author.", code: "lead_not_listed")
+
+  rows = access.authorships_to_edit(lead)
+  tx.execute("delete from {rows}")
+  _ = tx.insert_all(rows, List.filled_by(ids.size, position => {
+    Authorship { paper_id: lead.paper, position, person_id: ids[position] }
+  }))
+}
+
+data NewLead is Json { person_id: PersonId }
+
+fn set_lead(admin: Administrator, edit tx: Tx, id: PaperId, new: NewLead) {
+  error.check(
+    access.is_author(edit tx, id, new.person_id),
+    "The lead has to be an author.",
+    code: "lead_not_listed",
+  )
+  tx.must_change(
+    "update {access.papers_to_manage(admin)} set lead_id = {new.person_id} where id = {id}"
+  )
+}

@@ -1,0 +1,61 @@
+import keys
+import server/scenarios
+import ./scenes { add_member, admin, authors_json, byline, start_paper, with_server }
+
+with scenarios
+with Keys, keys.KeyChecks = scenes.test_keys()
+
+test "only the lead chooses the order, and needn't go first" {
+  with_server(() => {
+    (ann, bo) = (add_member("Ann", "Lee"), add_member("Bo", "Kim"))
+    paper = start_paper([ann, bo])
+    for other in [bo.client, admin()] {
+      expect other.put("{paper}/authors", authors_json([bo.id, ann.id])).status() == 403
+      expect other.put("{paper}/title", `{"title":"Mine"}`).status() == 403
+    }
+
+    expect byline(paper) == "A. Lee and B. Kim"
+
+    ann.set_authors(paper, [bo, ann, bo])
+    expect byline(paper) == "B. Kim and A. Lee"
+    expect ann.client.put("{paper}/title", `{"title":"Ice"}`).status() == 204
+    expect bo.client.get("/papers").text_at("items.0.title") == "Ice"
+  })
+}
+
+test "an author list needs its lead, and people who exist" {
+  with_server(() => {
+    (ann, bo) = (add_member("Ann", "Lee"), add_member("Bo", "Kim"))
+    paper = start_paper([ann])
+    refusals: List<(List<Int>, Str)> = [
+      ([], "lead_not_listed"),
+      ([bo.id], "lead_not_listed"),
+      ([ann.id, 99], "unknown_person"),
+      (List.filled_by(501, at => at + 1), "too_many"),
+    ]
+    for (ids, code) in refusals {
+      expect ann.client.put("{paper}/authors", authors_json(ids)).text_at("code") == code
+    }
+
+    expect byline(paper) == "A. Lee"
+    expect ann.client.put("/papers/99/authors", authors_json([ann.id])).status() == 404
+    expect ann.client.get("/papers/99").status() == 404
+    expect admin().post("/papers", `{"title":"Ice"}`).status() == 403
+  })
+}
+
+test "the administrator passes the lead to another author" {
+  with_server(() => {
+    (ann, bo, cy) = (add_member("Ann", "Lee"), add_member("Bo", "Kim"), add_member("Cy", "Fry"))
+    paper = start_paper([ann, bo])
+    expect bo.client.put("{paper}/lead", lead_json(bo.id)).status() == 403
+    expect admin().put("{paper}/lead", lead_json(cy.id)).status() == 400
+    expect admin().put("/papers/99/lead", lead_json(bo.id)).status() == 404
+    expect admin().put("{paper}/lead", lead_json(bo.id)).status() == 204
+
+    expect ann.client.put("{paper}/authors", authors_json([ann.id])).status() == 403
+    bo.set_authors(paper, [bo])
+  })
+}
+
+fn lead_json(id: Int) -> Text { json.object().put("person_id", id).finish() }

@@ -1,0 +1,53 @@
+import keys
+import server/scenarios
+import ./scenes {
+  add_institution, add_member, admin, byline, merge, start_paper, with_server, wording_of,
+}
+
+with scenarios
+with Keys, keys.KeyChecks = scenes.test_keys()
+
+test "a draft is renumbered as members and institutions are edited or merged" {
+  with_server(() => {
+    (ann, bo) = (add_member("Ann", "Lee"), add_member("Bo", "Kim"))
+    (typo, jpl, gfz) = (add_institution("JLP"), add_institution("JPL"), add_institution("GFZ"))
+    paper = start_paper([ann, bo])
+    ann.set_affiliations([typo])
+    ann.set_grants([(typo, "J1")])
+    bo.set_affiliations([jpl, gfz])
+    bo.set_grants([(jpl, "J1")])
+    expect byline(paper) == "A. Lee [1] and B. Kim [2,3]"
+
+    expect merge("institutions", typo, jpl).status() == 204
+    expect admin().put("/institutions/{gfz}", `{"name":"GFZ","address":"Potsdam"}`).status() == 204
+    expect wording_of(paper) == Wording {
+      authors: "A. Lee [1] and B. Kim [1,2]",
+      affiliations: ["[1] JPL", "[2] GFZ, Potsdam"],
+      funding: "This work was supported by JPL (J1 to A.L. and B.K.).",
+    }
+
+    ann.set_affiliations([gfz])
+    bo.rename("Al", "Lee")
+    expect byline(paper) == "Ann Lee [1] and Al Lee [2,1]"
+  })
+}
+
+test "a merged person takes the earlier position on each draft, and initials expand" {
+  with_server(() => {
+    (jane, twin) = (add_member("Jane", "Smith"), add_member("Jane", "Smyth"))
+    john = add_member("John", "Smith")
+    (twin_first, jane_first) = (start_paper([twin, john, jane]), start_paper([jane, john, twin]))
+    twin_alone = start_paper([john, twin])
+    expect byline(twin_alone) == "J. Smith and J. Smyth"
+
+    expect merge("people", twin.id, jane.id).status() == 204
+    expect byline(twin_first) == "Jane Smith and John Smith"
+    expect byline(jane_first) == "Jane Smith and John Smith"
+    expect byline(twin_alone) == "John Smith and Jane Smith"
+
+    // She now leads her duplicate's paper, and its id stands for her.
+    expect admin().get(twin_first).int_at("lead_id") == jane.id
+    jane.set_authors(twin_first, [twin])
+    expect byline(twin_first) == "J. Smith"
+  })
+}
