@@ -190,3 +190,39 @@ pub fn paper_to_edit(lead: Lead) -> sql.Writable<Papers, sql.Everyone> {
 pub fn authorships_to_edit(lead: Lead) -> sql.Writable<Authorships, sql.Everyone> {
   Authorships.rows().restrict_to("paper_id = {lead.paper}")
 }
+
+// An author of the paper that the path names. `ids` has their own, and their merged duplicates'.
+pub check Author { pub id: PersonId, pub ids: List<PersonId>, pub paper: PaperId }
+
+pub Author is verbs.Caller<Text> {
+  checks = ["member", "author"]
+  fn admit(take by: SignedIn<Text>, given: PaperPath, edit tx: Tx) -> Author {
+    member = as_member(by, edit tx)
+    if not is_author(edit tx, given.id, member.id) {
+      fail error.forbidden("Only the paper's authors may do that.")
+    }
+
+    ids = tx.all<PersonId>("select id from {people()} where current_id = {member.id}")
+    Author { id: member.id, ids, paper: given.id }
+  }
+}
+
+// ## Confirmations
+
+pub type Confirmations {}
+Confirmations is tables.Shared { name = "confirmation" }
+
+pub fn confirmations() -> sql.Rows<Confirmations> { Confirmations.rows().read_only() }
+
+pub fn own_confirmations(author: Author) -> sql.Writable<Confirmations, sql.Everyone> {
+  Confirmations.rows().restrict_to("paper_id = {author.paper} and person_id = any({author.ids})")
+}
+
+// A lead isn't given these rows, since they could then confirm for others.
+pub fn drop_unlisted_confirmations(lead: Lead, edit tx: Tx, listed: [PersonId]) {
+  tx.execute("""
+    delete from {Confirmations.rows()}
+    where paper_id = {lead.paper}
+      and person_id not in (select person.id from {people()} where person.current_id = any({listed}))
+    """)
+}

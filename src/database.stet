@@ -100,5 +100,15 @@ pub Migrations is db.Schema {
           unique (person_id, paper_id))
         """,
     ),
+    db.step(
+      "create_confirmation",
+      """
+        create table confirmation (
+          paper_id bigint not null references paper,
+          person_id bigint not null references person,
+          primary key (paper_id, person_id));
+        create index on confirmation (person_id)
+        """,
+    ),
   ]
 }

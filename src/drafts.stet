@@ -51,6 +51,8 @@ fn set_authors(lead: Lead, edit tx: Tx, new: NewAuthors) {
   _ = tx.insert_all(rows, List.filled_by(ids.size, position => {
     Authorship { paper_id: lead.paper, position, person_id: ids[position] }
   }))
+
+  access.drop_unlisted_confirmations(lead, edit tx, current_ids)
 }
 
 data NewLead is Json { person_id: PersonId }

@@ -10,6 +10,7 @@ import server/db { Db }
 import server/http
 import ./access { Role }
 import ./database
+import ./confirmations
 import ./drafts
 import ./papers
 import ./merges
@@ -24,6 +25,7 @@ fn add_routes(edit router: http.Router<Text>) {
   merges.add_routes(edit router)
   papers.add_routes(edit router)
   drafts.add_routes(edit router)
+  confirmations.add_routes(edit router)
   router.health("/healthz", () => true)
 }
 

@@ -9,9 +9,10 @@ import server/http { SignedIn }
 import server/owned
 import server/verbs { Verbs }
 import ./access
+import ./confirmations
 import ./credits { Credits }
 import ./profiles
-import ./team { PaperId, PersonId }
+import ./team { PaperId, Person, PersonId }
 import ./wording { Wording }
 
 pub fn add_routes(edit router: http.Router<Text>) {
@@ -28,16 +29,54 @@ fn summaries() -> sql.Rows<Summary> {
     """
 }
 
-fn list(_: SignedIn<Text>, paging: owned.Wanted<100>) -> Page<Summary> {
-  db.page<Summary>(summaries(), "id", paging.page())
+// `awaiting` picks the papers that still need that person's confirmation.
+data Filter is http.Query { author: PersonId? = none, awaiting: PersonId? = none }
+
+fn list(_: SignedIn<Text>, filter: Filter, paging: owned.Wanted<100>) -> Page<Summary> {
+  var rows = summaries()
+  if filter.author is some(person) {
+    rows = rows.where("id in (select paper_id from {listing(person)})")
+  }
+
+  if filter.awaiting is some(person) {
+    rows = rows
+      .where("id in (select paper_id from {listing(person)})")
+      .where("id not in (select paper_id from {confirmed_by(person)})")
+  }
+
+  db.page<Summary>(rows, "id", paging.page())
 }
 
-data Paper is Json { summary: format.Flat<Summary>, credits: Credits, text: Wording }
+fn listing(person: PersonId) -> sql.Rows<access.Authorships> {
+  access.authorships().where("person_id in (select id from {with_duplicates(person)})")
+}
+
+fn confirmed_by(person: PersonId) -> sql.Rows<access.Confirmations> {
+  access.confirmations().where("person_id in (select id from {with_duplicates(person)})")
+}
+
+fn with_duplicates(person: PersonId) -> sql.Rows<access.People> {
+  access.people().where(
+    "current_id = (select asked.current_id from {access.people()} asked where asked.id = {person})"
+  )
+}
+
+data Paper is Json {
+  summary: format.Flat<Summary>,
+  credits: Credits,
+  text: Wording,
+  missing_confirmations: List<Person>,
+}
 
 fn show(_: SignedIn<Text>, edit tx: Tx, id: PaperId) -> Paper {
   summary = error.found(tx.find<Summary>(summaries(), id))
   shown = rebuild_credits(edit tx, id)
-  Paper { summary: format.Flat(summary), text: wording.of(shown), credits: shown }
+  Paper {
+    summary: format.Flat(summary),
+    text: wording.of(shown),
+    missing_confirmations: confirmations.missing(shown, confirmations.load(edit tx, id)),
+    credits: shown,
+  }
 }
 
 fn rebuild_credits(edit tx: Tx, id: PaperId) -> Credits {

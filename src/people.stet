@@ -8,7 +8,7 @@ import server/owned
 import server/row
 import server/verbs { Verbs }
 import ./access { Administrator, ProfileEditor }
-import ./team { Name, PersonId }
+import ./team { Name, Person, PersonId }
 
 pub fn add_routes(edit router: http.Router<Text>) {
   router.read("GET /people", list)
@@ -18,8 +18,6 @@ pub fn add_routes(edit router: http.Router<Text>) {
   // A token is never stored, so a retry can't be sent the same one. It gets a new one.
   router.change("POST /people/:id/token", replace_token, key: :ignored)
 }
-
-data Person is Json, Row { id: PersonId, name: Name }
 
 fn list(_: SignedIn<Text>, paging: owned.Wanted<100>) -> Page<Person> {
   db.page<Person>(access.people().where("merged_into is null"), "id", paging.page())

@@ -6,7 +6,7 @@ import server/scenarios { Reply, TestClient, as_user }
 import server/test_db
 import ./database
 import ./main
-import ./team { Profile }
+import ./team { Person, Profile }
 import ./wording { Wording }
 
 const admin_token: Str = "the admin's token for tests"
@@ -90,3 +90,16 @@ pub fn wording_of(paper: Str) -> Wording {
 }
 
 pub fn byline(paper: Str) -> Text { wording_of(paper).authors }
+
+pub fn Colleague.confirm(self, paper: Str) -> Int {
+  @client.put("{paper}/confirmation", "").status()
+}
+
+pub fn Colleague.withdraw(self, paper: Str) -> Int {
+  @client.delete("{paper}/confirmation").status()
+}
+
+pub fn unconfirmed(paper: Str) -> List<Int> {
+  missing = json.decode<List<Person>>(admin().get(paper).json_at("missing_confirmations"))
+  missing.map(person => Int(person.id))
+}

@@ -10,6 +10,8 @@ pub PersonId is Row
 // Someone who has a single name leaves `given` empty.
 pub data Name is Json, Row { given: Line, family: FilledLine }
 
+pub data Person is Json, Row { id: PersonId, name: Name }
+
 pub type InstitutionId = distinct Int
 pub InstitutionId is Json
 pub InstitutionId is Row

@@ -1,0 +1,64 @@
+import keys
+import tasks
+import server/scenarios
+import ./scenes { add_member, admin, merge, start_paper, unconfirmed, with_server }
+
+with scenarios
+with Keys, keys.KeyChecks = scenes.test_keys()
+
+test "authors confirm and withdraw only for themselves, one paper at a time" {
+  with_server(() => {
+    (ann, bo, cy) = (add_member("Ann", "Lee"), add_member("Bo", "Kim"), add_member("Cy", "Fry"))
+    (paper, other) = (start_paper([bo, ann]), start_paper([ann, bo]))
+    expect cy.confirm(paper) == 403 and admin().put("{paper}/confirmation", "").status() == 403
+    expect unconfirmed(paper) == [bo.id, ann.id]
+
+    authors = [ann, bo, ann]
+    expect tasks.map_index(3, at => authors[at].confirm(paper)) == [204, 204, 204]
+    expect unconfirmed(paper) == [] and unconfirmed(other) == [ann.id, bo.id]
+
+    expect ann.confirm(other) == 204 and ann.withdraw(paper) == 204
+    expect unconfirmed(paper) == [ann.id] and unconfirmed(other) == [bo.id]
+  })
+}
+
+test "a confirmation outlasts a new order, but not being taken off the list" {
+  with_server(() => {
+    (ann, bo) = (add_member("Ann", "Lee"), add_member("Bo", "Kim"))
+    (paper, other) = (start_paper([ann, bo]), start_paper([bo]))
+    expect bo.confirm(paper) == 204 and bo.confirm(other) == 204
+    ann.set_authors(paper, [bo, ann])
+    expect unconfirmed(paper) == [ann.id]
+
+    ann.set_authors(paper, [ann])
+    ann.set_authors(paper, [ann, bo])
+    expect unconfirmed(paper) == [ann.id, bo.id] and unconfirmed(other) == []
+  })
+}
+
+test "a duplicate's confirmation counts for the merged person, who can withdraw it" {
+  with_server(() => {
+    (ann, twin) = (add_member("Ann", "Lee"), add_member("A.", "Li"))
+    paper = start_paper([ann, twin])
+    expect twin.confirm(paper) == 204
+    expect merge("people", twin.id, ann.id).status() == 204
+    ann.set_authors(paper, [ann])
+    expect unconfirmed(paper) == []
+    expect ann.withdraw(paper) == 204 and unconfirmed(paper) == [ann.id]
+  })
+}
+
+test "members find their papers, and those that wait for them" {
+  with_server(() => {
+    (ann, twin, bo) = (add_member("Ann", "Lee"), add_member("A.", "Li"), add_member("Bo", "Kim"))
+    (confirmed, waiting, _) = (start_paper([ann, twin]), start_paper([bo, twin]), start_paper([bo]))
+    expect twin.confirm(confirmed) == 204 and bo.confirm(waiting) == 204
+    expect merge("people", twin.id, ann.id).status() == 204
+
+    for id in [ann.id, twin.id] {
+      expect ann.client.get("/papers?author={id}").int_at("items.size") == 2
+      found = ann.client.get("/papers?awaiting={id}")
+      expect found.int_at("items.size") == 1 and "/papers/{found.int_at("items.0.id")}" == waiting
+    }
+  })
+}
