@@ -141,7 +141,14 @@ pub fn papers() -> sql.Rows<Papers> { Papers.rows().read_only() }
 
 pub fn authorships() -> sql.Rows<Authorships> { Authorships.rows().read_only() }
 
-pub fn papers_to_manage(_: Administrator) -> sql.Writable<Papers, sql.Everyone> { Papers.rows() }
+pub fn draft_to_manage(
+  _: Administrator,
+  edit tx: Tx,
+  paper: PaperId,
+) -> sql.Writable<Papers, sql.Everyone> {
+  check_draft(edit tx, paper)
+  Papers.rows().where("id = {paper}")
+}
 
 // It fails with 404 if there's no such paper.
 pub fn is_author(edit tx: Tx, paper: PaperId, person: PersonId) -> Bool {
@@ -183,11 +190,13 @@ pub fn add_paper(member: Member, edit tx: Tx, title: Str) -> Lead {
   Lead { id: member.id, paper }
 }
 
-pub fn paper_to_edit(lead: Lead) -> sql.Writable<Papers, sql.Everyone> {
+pub fn paper_to_edit(lead: Lead, edit tx: Tx) -> sql.Writable<Papers, sql.Everyone> {
+  check_draft(edit tx, lead.paper)
   Papers.rows().where("id = {lead.paper}")
 }
 
-pub fn authorships_to_edit(lead: Lead) -> sql.Writable<Authorships, sql.Everyone> {
+pub fn authorships_to_edit(lead: Lead, edit tx: Tx) -> sql.Writable<Authorships, sql.Everyone> {
+  check_draft(edit tx, lead.paper)
   Authorships.rows().restrict_to("paper_id = {lead.paper}")
 }
 
@@ -214,7 +223,8 @@ Confirmations is tables.Shared { name = "confirmation" }
 
 pub fn confirmations() -> sql.Rows<Confirmations> { Confirmations.rows().read_only() }
 
-pub fn own_confirmations(author: Author) -> sql.Writable<Confirmations, sql.Everyone> {
+pub fn own_confirmations(author: Author, edit tx: Tx) -> sql.Writable<Confirmations, sql.Everyone> {
+  check_draft(edit tx, author.paper)
   Confirmations.rows().restrict_to("paper_id = {author.paper} and person_id = any({author.ids})")
 }
 
@@ -225,4 +235,27 @@ pub fn drop_unlisted_confirmations(lead: Lead, edit tx: Tx, listed: [PersonId]) 
     where paper_id = {lead.paper}
       and person_id not in (select person.id from {people()} where person.current_id = any({listed}))
     """)
+}
+
+// ## Submissions
+
+pub type Submissions {}
+
+Submissions is tables.Shared {
+  name = "submission"
+  fixed = ["paper_id", "submitted_at"]
+}
+
+pub fn submissions() -> sql.Rows<Submissions> { Submissions.rows().read_only() }
+
+pub fn submission_to_add(lead: Lead, edit tx: Tx) -> sql.Writable<Submissions, sql.Everyone> {
+  check_draft(edit tx, lead.paper)
+  Submissions.rows().restrict_to("paper_id = {lead.paper}")
+}
+
+// This isn't part of admitting a caller, or a submission that's sent again would be refused.
+fn check_draft(edit tx: Tx, paper: PaperId) {
+  if tx.one<Int>("select 1 from {submissions()} where paper_id = {paper}") is not none {
+    fail error.conflict("That paper has been submitted.", code: "submitted")
+  }
 }

@@ -12,14 +12,16 @@ pub fn add_routes(edit router: http.Router<Text>) {
 }
 
 fn confirm(author: Author, edit tx: Tx) {
+  rows = access.own_confirmations(author, edit tx)
   tx.execute("""
-    insert into {access.own_confirmations(author)} (paper_id, person_id)
+    insert into {rows} (paper_id, person_id)
     values ({author.paper}, {author.id}) on conflict (paper_id, person_id) do nothing
     """)
 }
 
 fn withdraw(author: Author, edit tx: Tx) {
-  tx.execute("delete from {access.own_confirmations(author)}")
+  rows = access.own_confirmations(author, edit tx)
+  tx.execute("delete from {rows}")
 }
 
 // A merged person has confirmed if they did so under any of their ids.

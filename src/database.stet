@@ -110,5 +110,20 @@ pub Migrations is db.Schema {
         create index on confirmation (person_id)
         """,
     ),
+    db.step(
+      "create_submission",
+      """
+        create table submission (
+          paper_id bigint primary key references paper,
+          submitted_at timestamptz not null default now(),
+          credits jsonb not null)
+        """,
+    ),
+    db_rules.on_delete("submission_stays", "submission", "false"),
+    db_rules.on_update(
+      "only_authors_are_corrected",
+      "submission",
+      "new.credits - 'authors' = old.credits - 'authors'",
+    ),
   ]
 }

@@ -29,7 +29,8 @@ fn start(member: Member, edit tx: Tx, new: NewTitle) -> Created<Added> {
 }
 
 fn set_title(lead: Lead, edit tx: Tx, new: NewTitle) {
-  tx.must_change("update {access.paper_to_edit(lead)} set title = {new.title}")
+  draft = access.paper_to_edit(lead, edit tx)
+  tx.must_change("update {draft} set title = {new.title}")
 }
 
 data NewAuthors is Json { person_ids: List<PersonId> }
@@ -46,7 +47,7 @@ fn set_authors(lead: Lead, edit tx: Tx, new: NewAuthors) {
   error.check(current_ids.size == ids.size, "There's no such person.", code: "unknown_person")
   error.check(current_ids.has(lead.id), "The lead has to be an author.", code: "lead_not_listed")
 
-  rows = access.authorships_to_edit(lead)
+  rows = access.authorships_to_edit(lead, edit tx)
   tx.execute("delete from {rows}")
   _ = tx.insert_all(rows, List.filled_by(ids.size, position => {
     Authorship { paper_id: lead.paper, position, person_id: ids[position] }
@@ -58,12 +59,11 @@ fn set_authors(lead: Lead, edit tx: Tx, new: NewAuthors) {
 data NewLead is Json { person_id: PersonId }
 
 fn set_lead(admin: Administrator, edit tx: Tx, id: PaperId, new: NewLead) {
+  draft = access.draft_to_manage(admin, edit tx, id)
   error.check(
     access.is_author(edit tx, id, new.person_id),
     "The lead has to be an author.",
     code: "lead_not_listed",
   )
-  tx.must_change(
-    "update {access.papers_to_manage(admin)} set lead_id = {new.person_id} where id = {id}"
-  )
+  tx.must_change("update {draft} set lead_id = {new.person_id}")
 }

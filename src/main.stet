@@ -10,6 +10,7 @@ import server/db { Db }
 import server/http
 import ./access { Role }
 import ./database
+import ./submissions
 import ./confirmations
 import ./drafts
 import ./papers
@@ -26,6 +27,7 @@ fn add_routes(edit router: http.Router<Text>) {
   papers.add_routes(edit router)
   drafts.add_routes(edit router)
   confirmations.add_routes(edit router)
+  submissions.add_routes(edit router)
   router.health("/healthz", () => true)
 }
 

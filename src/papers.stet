@@ -7,6 +7,7 @@ import sql { Row }
 import server/db { Page, Tx }
 import server/http { SignedIn }
 import server/owned
+import server/row
 import server/verbs { Verbs }
 import ./access
 import ./confirmations
@@ -20,12 +21,25 @@ pub fn add_routes(edit router: http.Router<Text>) {
   router.query("GET /papers/:id", show)
 }
 
-data Summary is Json, Row { id: PaperId, title: Text, lead_id: PersonId }
+type Status = draft | submitted
+Status is Json
+Status is Row
+
+data Summary is Json, Row {
+  id: PaperId,
+  title: Text,
+  lead_id: PersonId,
+  status: Status,
+  submitted_at: Moment?,
+}
 
 fn summaries() -> sql.Rows<Summary> {
   """
-    select paper.id, title, person.current_id as lead_id
-    from {access.papers()} join {access.people()} on person.id = paper.lead_id
+    select paper.id, title, person.current_id as lead_id, submitted_at,
+      case when submitted_at is null then 'draft' else 'submitted' end as status
+    from {access.papers()}
+    join {access.people()} on person.id = paper.lead_id
+    left join {access.submissions()} on submission.paper_id = paper.id
     """
 }
 
@@ -70,16 +84,31 @@ data Paper is Json {
 
 fn show(_: SignedIn<Text>, edit tx: Tx, id: PaperId) -> Paper {
   summary = error.found(tx.find<Summary>(summaries(), id))
-  shown = rebuild_credits(edit tx, id)
+  (shown, missing_confirmations) = match summary.status {
+    :submitted => (row.required(submitted_credits(edit tx, id)), List<Person>())
+    :draft => {
+      rebuilt = rebuild_credits(edit tx, id)
+      missing = confirmations.missing(rebuilt, confirmations.load(edit tx, id))
+      (rebuilt, missing)
+    }
+  }
+
   Paper {
     summary: format.Flat(summary),
     text: wording.of(shown),
-    missing_confirmations: confirmations.missing(shown, confirmations.load(edit tx, id)),
     credits: shown,
+    missing_confirmations,
   }
 }
 
-fn rebuild_credits(edit tx: Tx, id: PaperId) -> Credits {
+pub fn submitted_credits(edit tx: Tx, id: PaperId) -> Credits? {
+  stored = try tx.one<json.AsText<Credits>>(
+    "select credits from {access.submissions()} where paper_id = {id}"
+  )
+  stored.value
+}
+
+pub fn rebuild_credits(edit tx: Tx, id: PaperId) -> Credits {
   listed = tx.all<PersonId>(
     "select person_id from {access.authorships()} where paper_id = {id} order by position"
   )

@@ -103,3 +103,5 @@ pub fn unconfirmed(paper: Str) -> List<Int> {
   missing = json.decode<List<Person>>(admin().get(paper).json_at("missing_confirmations"))
   missing.map(person => Int(person.id))
 }
+
+pub fn Colleague.submit(self, paper: Str) -> Int { @client.post("{paper}/submission", "").status() }

@@ -1,0 +1,36 @@
+// Submitting a paper stores its credits, so that later edits and merges don't reach them.
+import error
+import json
+import server/db { Tx }
+import server/http
+import server/verbs { Verbs }
+import ./access { Lead }
+import ./confirmations
+import ./credits { Credits }
+import ./papers
+
+pub fn add_routes(edit router: http.Router<Text>) {
+  router.change("POST /papers/:id/submission", submit)
+}
+
+fn submit(lead: Lead, edit tx: Tx) {
+  claim before store(_, _, stored) {
+    last confirmations.load(_, lead.paper) returned confirmed
+      and every author in stored.authors { confirmed.has(author.person_id) }
+  }
+
+  final = papers.rebuild_credits(edit tx, lead.paper)
+  if not confirmations.missing(final, confirmations.load(edit tx, lead.paper)).is_empty() {
+    fail error.conflict("Some authors haven't confirmed the paper.", code: "unconfirmed")
+  }
+
+  store(lead, edit tx, final)
+}
+
+fn store(lead: Lead, edit tx: Tx, final: Credits) {
+  rows = access.submission_to_add(lead, edit tx)
+  tx.execute("""
+    insert into {rows} (paper_id, credits)
+    values ({lead.paper}, {json.AsText(final)})
+    """)
+}
