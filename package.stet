@@ -7,4 +7,5 @@ limits src/main.stet
 
   // One file says which rows a statement can reach. Plain SQL can reach any.
   only src/access may use server/tables
+  only src/submissions may use src/access.submission_to_add, src/access.submission_to_correct
   nobody may use db.unchecked

@@ -253,6 +253,10 @@ pub fn submission_to_add(lead: Lead, edit tx: Tx) -> sql.Writable<Submissions, s
   Submissions.rows().restrict_to("paper_id = {lead.paper}")
 }
 
+pub fn submission_to_correct(author: Author) -> sql.Writable<Submissions, sql.Everyone> {
+  Submissions.rows().where("paper_id = {author.paper}")
+}
+
 // This isn't part of admitting a caller, or a submission that's sent again would be refused.
 fn check_draft(edit tx: Tx, paper: PaperId) {
   if tx.one<Int>("select 1 from {submissions()} where paper_id = {paper}") is not none {

@@ -41,6 +41,40 @@ pub fn build(listed: [Profile]) -> Credits {
   }
 }
 
+// Gives a new name to the entries for `ids`, which are all one person's. It's expanded as far as
+// their co-authors' names require, but those are left as they were printed.
+pub fn Credits.with_corrected_name(self, ids: [PersonId], name: Name) -> Credits {
+  claim only_renames(self, result, ids, name)
+
+  forms = @authors.map(
+    author => names.forms_of(if ids.has(author.person_id) { name } else { author.name })
+  )
+  authors = List.filled_by(@authors.size, at => {
+    author = @authors[at]
+    if ids.has(author.person_id) {
+      Author { ..author, name, printed: names.printed(forms, at) }
+    } else {
+      author
+    }
+  })
+
+  Credits { ..self, authors }
+}
+
+pub spec fn only_renames(before: Credits, after: Credits, ids: [PersonId], name: Name) -> Bool {
+  after.affiliations == before.affiliations
+    and after.funding == before.funding
+    and after.authors.size == before.authors.size
+    and every at, was in before.authors {
+      now = after.authors[at]
+      if ids.has(was.person_id) {
+        now.name == name and now.person_id == was.person_id and now.marks == was.marks
+      } else {
+        now == was
+      }
+    }
+}
+
 fn forms_of(people: [Profile]) -> List<names.Forms> {
   people.map(person => names.forms_of(person.name))
 }

@@ -4,13 +4,15 @@ import json
 import server/db { Tx }
 import server/http
 import server/verbs { Verbs }
-import ./access { Lead }
+import ./access { Author, Lead }
 import ./confirmations
 import ./credits { Credits }
 import ./papers
+import ./team { Name }
 
 pub fn add_routes(edit router: http.Router<Text>) {
   router.change("POST /papers/:id/submission", submit)
+  router.change("PUT /papers/:id/own-name", correct_name)
 }
 
 fn submit(lead: Lead, edit tx: Tx) {
@@ -33,4 +35,21 @@ fn store(lead: Lead, edit tx: Tx, final: Credits) {
     insert into {rows} (paper_id, credits)
     values ({lead.paper}, {json.AsText(final)})
     """)
+}
+
+fn correct_name(author: Author, edit tx: Tx, name: Name) {
+  claim before store_correction(_, _, stored) {
+    last papers.submitted_credits(_, author.paper) returned some(submitted)
+      and credits.only_renames(submitted, stored, author.ids, name)
+  }
+
+  current = papers.submitted_credits(edit tx, author.paper)
+    else fail error.conflict("A draft takes your name from your profile.", code: "not_submitted")
+  store_correction(author, edit tx, current.with_corrected_name(author.ids, name))
+}
+
+fn store_correction(author: Author, edit tx: Tx, corrected: Credits) {
+  tx.must_change(
+    "update {access.submission_to_correct(author)} set credits = {json.AsText(corrected)}"
+  )
 }

@@ -107,3 +107,46 @@ test "the database itself refuses to change or delete a submission" {
     expect admin().get(paper).body == before
   })
 }
+
+fn correct(client: scenarios.TestClient, paper: Str, given: Str, family: Str) -> Int {
+  client.put("{paper}/own-name", scenes.name_json(given, family)).status()
+}
+
+test "a correction changes the author's own name, on one submitted paper" {
+  with_server(() => {
+    (john, jane) = (add_member("John", "Smith"), add_member("Jane", "Fry"))
+    nasa = add_institution("NASA")
+    jane.set_affiliations([nasa])
+    jane.set_grants([(nasa, "N1")])
+    (paper, other) = (submitted_paper([john, jane]), submitted_paper([jane]))
+    jane.set_affiliations([])
+
+    expect correct(jane.client, paper, "Jane", "Smith") == 204
+    expect byline(paper) == "J. Smith and Jane Smith [1]"
+    expect scenes.wording_of(paper).funding == "This work was supported by NASA (N1 to Jane Smith)."
+
+    for client in [john.client, admin()] { expect correct(client, other, "Not", "Jane") == 403 }
+    expect correct(jane.client, start_paper([jane]), "Jane", "Smith") == 409
+    expect byline(other) == "J. Fry [1]" and jane.profile().name.family == "Fry"
+  })
+}
+
+test "a merged person corrects the entries that were submitted under any of their ids" {
+  with_server(() => {
+    (ann, twin) = (add_member("Ann", "Lee"), add_member("Ann", "Li"))
+    (alone, both) = (submitted_paper([twin]), submitted_paper([twin, ann]))
+    expect merge("people", twin.id, ann.id).status() == 204
+
+    for paper in [alone, both] { expect correct(ann.client, paper, "Ann", "Fry") == 204 }
+    expect byline(alone) == "A. Fry" and byline(both) == "Ann Fry and Ann Fry"
+  })
+}
+
+test "corrections that are made at once are all kept" {
+  with_server(() => {
+    authors = ["A", "B", "C"].map(given => add_member(given, "Old"))
+    paper = submitted_paper(authors)
+    statuses = tasks.map_index(3, at => correct(authors[at].client, paper, "", "New{at}"))
+    expect statuses == [204, 204, 204] and byline(paper) == "New0, New1 and New2"
+  })
+}
