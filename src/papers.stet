@@ -16,9 +16,12 @@ import ./profiles
 import ./team { PaperId, Person, PersonId }
 import ./wording { Wording }
 
+// For the routes that handle a paper's whole credits, which the largest paper has 45 MB of.
+pub const whole_credits = http.Options { cpu: 10s, memory: 1 << 30 }
+
 pub fn add_routes(edit router: http.Router<Text>) {
   router.read("GET /papers", list)
-  router.query("GET /papers/:id", show)
+  router.with(whole_credits, group => group.query("GET /papers/:id", show))
 }
 
 type Status = draft | submitted

@@ -11,8 +11,10 @@ import ./papers
 import ./team { Name }
 
 pub fn add_routes(edit router: http.Router<Text>) {
-  router.change("POST /papers/:id/submission", submit)
-  router.change("PUT /papers/:id/own-name", correct_name)
+  router.with(papers.whole_credits, group => {
+    group.change("POST /papers/:id/submission", submit)
+    group.change("PUT /papers/:id/own-name", correct_name)
+  })
 }
 
 fn submit(lead: Lead, edit tx: Tx) {

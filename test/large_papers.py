@@ -1,0 +1,131 @@
+#!/usr/bin/env python3
+"""Runs the built server with eighty authors who act at once, and then with the largest paper."""
+import json
+import os
+import subprocess
+import time
+import urllib.error
+import urllib.request
+from concurrent.futures import ThreadPoolExecutor
+
+ADMIN = "admin-token-for-scripts"
+
+
+def call(token, method, path, body=None):
+    request = urllib.request.Request(
+        os.environ["URL"] + path,
+        method=method,
+        data=None if body is None else json.dumps(body, ensure_ascii=False).encode(),
+        headers={"Authorization": f"Bearer {token}", "Content-Type": "application/json"},
+    )
+    try:
+        with urllib.request.urlopen(request, timeout=60) as reply:
+            return json.loads(reply.read() or "null")
+    except urllib.error.HTTPError as error:
+        raise AssertionError(f"{method} {path}: {error.code} {error.read()}") from None
+
+
+def at_once(work, items, workers=8):
+    with ThreadPoolExecutor(workers) as pool:
+        return list(pool.map(work, items))
+
+
+def timed(label, work):
+    start = time.monotonic()
+    result = work()
+    print(f"{label}: {time.monotonic() - start:.2f} s", flush=True)
+    return result
+
+
+def wait_until_up():
+    for _ in range(300):
+        try:
+            return call(ADMIN, "GET", "/people")
+        except urllib.error.URLError:
+            time.sleep(0.1)
+    raise AssertionError("the server didn't start")
+
+
+def add_institution(name):
+    return call(ADMIN, "POST", "/institutions", {"name": name, "address": name})["id"]
+
+
+class Member:
+    def __init__(self, given, family):
+        self.id = call(ADMIN, "POST", "/people", {"given": given, "family": family})["id"]
+        self.token = call(ADMIN, "POST", f"/people/{self.id}/token")["token"]
+
+    def call(self, method, path, body=None):
+        return call(self.token, method, path, body)
+
+    def join(self, institutions, award):
+        grants = [{"funder_id": funder, "award": award} for funder in institutions]
+        self.call("PUT", f"/people/{self.id}/affiliations", {"institution_ids": institutions})
+        self.call("PUT", f"/people/{self.id}/grants", {"grants": grants})
+
+
+def confirmed_paper(team):
+    paper = f"/papers/{team[0].call('POST', '/papers', {'title': 'Gravity'})['id']}"
+    team[0].call("PUT", f"{paper}/authors", {"person_ids": [member.id for member in team]})
+    at_once(lambda member: member.call("PUT", f"{paper}/confirmation"), team, 80)
+    return paper
+
+
+def eighty_at_once():
+    institutions = [add_institution(f"Institute {n}") for n in range(3)]
+    team = [Member("Old", f"Name{n}") for n in range(80)]
+    at_once(lambda member: member.join(institutions, "A1"), team, 80)
+    paper = confirmed_paper(team)
+    team[0].call("POST", f"{paper}/submission")
+
+    def correct(member):
+        member.call("PUT", f"{paper}/own-name", {"given": "New", "family": f"Name{member.id}"})
+
+    at_once(correct, team, 80)
+    credits = call(ADMIN, "GET", paper)["credits"]
+    bylines = [author["printed"]["byline"] for author in credits["authors"]]
+    assert bylines == [f"N. Name{member.id}" for member in team]
+    assert all(author["marks"] == [1, 2, 3] for author in credits["authors"])
+
+
+def longest_line(n):
+    return "\N{MATHEMATICAL BOLD CAPITAL A}" * 195 + f"{n:05}"
+
+
+def largest_paper():
+    institutions = at_once(lambda n: add_institution(longest_line(n)), range(10_000))
+
+    def add_member(n):
+        member = Member(longest_line(0), longest_line(n))
+        member.join(institutions[20 * n : 20 * (n + 1)], longest_line(n))
+        return member
+
+    team = at_once(add_member, range(500))
+    paper, lead = confirmed_paper(team), team[0]
+    call(ADMIN, "POST", f"/institutions/{institutions[0]}/merge", {"into": institutions[-1]})
+
+    draft = timed("read the draft", lambda: lead.call("GET", paper))
+    assert [entry["number"] for entry in draft["credits"]["affiliations"]] == list(range(1, 10_000))
+    assert draft["credits"]["authors"][-1]["marks"][-2:] == [9_999, 1]
+    assert len(draft["credits"]["funding"]) == 10_000
+
+    timed("submit", lambda: lead.call("POST", f"{paper}/submission"))
+    name = draft["credits"]["authors"][0]["name"]
+    timed("correct", lambda: lead.call("PUT", f"{paper}/own-name", name))
+    submitted = timed("read the submission", lambda: lead.call("GET", paper))
+    assert (submitted["credits"], submitted["text"]) == (draft["credits"], draft["text"])
+
+
+with open("server.log", "w") as log:
+    server = subprocess.Popen(
+        [os.environ["PROGRAM"]], env={**os.environ, "ADMIN_TOKEN": ADMIN}, stderr=log
+    )
+try:
+    wait_until_up()
+    timed("eighty authors", eighty_at_once)
+    timed("the largest paper", largest_paper)
+finally:
+    server.terminate()
+    server.wait()
+    with open("server.log") as log:
+        print("".join([line for line in log if "audit:" not in line][-20:]))
