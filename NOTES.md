@@ -14,3 +14,20 @@
 5. A submitted paper's credits never change, except for my own name when I ask.
 6. No paper is submitted with my name on it until I've confirmed it.
 7. Only I or the administrator edit my profile, only the lead orders or submits a paper, and only the administrator merges.
+
+## Other rules
+- Everyone who is signed in sees every profile and paper. Nothing is ever deleted but a confirmation or an entry in a list.
+- The administrator is a token and not a person, so can't be an author. They can issue any member's token, which ends that member's last one.
+- A name, an address or an award number is one line of up to 200 characters, and a title of up to 1,000, with no space at either end. A given name may be empty.
+- An author list prints "J. Smith", or "Jane Smith" if that's ambiguous. A funding credit tries "J.S." first, and ends with "Jane Smith (author 3)" for namesakes.
+- Case, punctuation and invisible characters don't tell two names apart. Accents and middle initials do. A script without capitals isn't abbreviated.
+- An author's marks are in the order of their own affiliations, so they may read [2,1]. An author may have none.
+- A draft credits all of each author's current affiliations and grants.
+- A funder is an institution, and is merged as one. Two grants are the same if their funders are, and their award numbers match exactly.
+- Something that's sent twice in a list counts once, in its earlier place.
+- The lead has to be an author, needn't go first, and confirms like anyone else.
+- A confirmation outlasts edits to the draft. It ends if its author withdraws it or is taken off the list.
+- A merged person has the kept person's name and token, and their affiliations and grants followed by the duplicate's. They lead what either led, and have confirmed what either confirmed. A merge that would overfill a profile is refused.
+- A merge can't be undone. A duplicate's id then stands for the one that was kept, except in another merge, a new token, an institution's edit or a new lead, which need the current id.
+- A submitted paper's title, lead and confirmations are fixed too, and its credits keep the ids that they were submitted with.
+- A name correction is for one paper, and leaves the profile alone.
