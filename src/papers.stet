@@ -16,8 +16,10 @@ import ./profiles
 import ./team { PaperId, Person, PersonId }
 import ./wording { Wording }
 
-// For the routes that handle a paper's whole credits, which the largest paper has 45 MB of.
-pub const whole_credits = http.Options { cpu: 10s, memory: 1 << 30 }
+pub const max_build_time = 10s
+
+// For the routes that handle a paper's whole credits, which can be tens of megabytes.
+pub const whole_credits = http.Options { cpu: max_build_time, memory: 1 << 30 }
 
 pub fn add_routes(edit router: http.Router<Text>) {
   router.read("GET /papers", list)
