@@ -1,6 +1,7 @@
 import keys
 import tasks
 import server/scenarios
+import server/test_db
 import ./scenes { add_institution, add_member, admin, merge, with_server }
 
 with scenarios
@@ -79,5 +80,23 @@ test "when two rows are merged into each other at once, one is kept" {
     statuses = tasks.map_index(2, at => merge(kind, 1 + at, 2 - at).status())
     expect statuses.sorted() == [204, 409]
     expect admin().get("/{kind}").int_at("items.size") == 1
+  })
+}
+
+test "the database itself refuses a chain of merges, and a duplicate with a token" {
+  with_server(() => {
+    for name in ["A", "B", "C"] { _ = (add_member("", name), add_institution(name)) }
+    for kind in ["people", "institutions"] { expect merge(kind, 1, 2).status() == 204 }
+
+    with db.Pool = db.new_pool(), db.Db = test_db.of_scene() {
+      expect db.execute("update institution set merged_into = 3 where id = 2") fails error.Error {
+        ..,
+      }
+
+      expect db.execute("update person set merged_into = 3 where id < 3") fails error.Error { .. }
+      expect db.execute("update person set token_hash = null") == 3
+      expect db.execute("update person set merged_into = 3 where id = 2") fails error.Error { .. }
+      expect db.execute("update person set merged_into = 3 where id < 3") == 2
+    }
   })
 }

@@ -98,6 +98,7 @@ test "the database itself refuses to change or delete a submission" {
     paper = submitted_paper([add_member("Ann", "Lee")])
     before = admin().get(paper).body
     with db.Pool = db.new_pool(), db.Db = test_db.of_scene() {
+      expect db.execute("update submission set credits = credits") == 1
       expect db.execute("delete from submission") fails error.Error { .. }
       expect db.execute("update submission set credits = credits - 'funding'") fails error.Error {
         ..,
