@@ -4,30 +4,54 @@ import keys
 import random
 import server/scenarios
 import ./credits { Credits }
+import ./plain_credits { once_each }
 import ./scenes { Colleague, add_institution, add_member, admin, merge, start_paper, with_server }
+import ./team { Grant, Institution, InstitutionId, Name, Person, PersonId, Profile }
+import ./wording { Wording }
 
 with scenarios
 with Keys, keys.KeyChecks = scenes.test_keys()
 
-data ModelPerson { colleague: Colleague, institutions: List<Int> = [], funders: List<Int> = [] }
+// There are few of each, so that they often clash.
+const given_names: List<Text> = ["Jane", "John", "J.", "Ann", ""]
+const family_names: List<Text> = ["Smith", "SMITH", "Sato", "Lee"]
+const institution_names: List<Text> = ["JPL", "GFZ", "NASA"]
+const addresses: List<Text> = ["", "Potsdam"]
+const awards: List<Text> = ["A", "a", "B"]
 
-data Model {
-  people: Map<Int, ModelPerson>,
-  institutions: List<Int>,
+data ModelGrant { funder: Int, award: Text }
+
+// In both of these, `ids` has the current id and those of the merged duplicates.
+data ModelInstitution { ids: List<Int>, name: Text, address: Text = "" }
+
+data ModelPerson {
+  ids: List<Int>,
+  colleague: Colleague,
+  name: Name,
+  institutions: List<Int> = [],
+  grants: List<ModelGrant> = [],
+}
+
+data ModelPaper {
+  path: Text,
+  title: Text = "Gravity",
   lead: Int,
   authors: List<Int>,
   confirmed: List<Int> = [],
 }
 
-fn once_each(ids: [Int]) -> List<Int> {
-  var kept = List<Int>()
-  for id in ids { _ = kept.push_unique(id) }
-  kept
+data Model {
+  rng: random.Rng,
+  people: Map<Int, ModelPerson> = Map(),
+  institutions: Map<Int, ModelInstitution> = Map(),
+  papers: List<ModelPaper> = [],
 }
 
 fn merged(ids: [Int], duplicate: Int, into: Int) -> List<Int> {
   once_each(ids.map(id => if id == duplicate { into } else { id }))
 }
+
+// ## Random choices
 
 fn pick(edit rng: random.Rng, take ids: List<Int>, most: Size) -> List<Int> {
   rng.shuffle(edit ids)
@@ -35,98 +59,262 @@ fn pick(edit rng: random.Rng, take ids: List<Int>, most: Size) -> List<Int> {
   ids
 }
 
-fn Model.merge_people(edit self, duplicate: Int, into: Int) {
-  expect merge("people", duplicate, into).status() == 204
-  gone = @people.swap_remove(duplicate) else panic("the duplicate was picked from these")
-  edit kept = @people[into]
-  kept.institutions = once_each(kept.institutions + gone.institutions)
-  kept.funders = once_each(kept.funders + gone.funders)
-  @authors = merged(@authors, duplicate, into)
-  @confirmed = merged(@confirmed, duplicate, into)
-  if @lead == duplicate { @lead = into }
+fn some_of(edit rng: random.Rng, take ids: List<Int>, most: Size) -> List<Int> {
+  count = rng.below(most + 1)
+  pick(edit rng, ids, count)
 }
 
-fn Model.merge_institutions(edit self, duplicate: Int, into: Int) {
+fn one_of<T: Copy + Owned>(edit rng: random.Rng, items: [T]) -> T { items[rng.below(items.size)] }
+
+fn any_name(edit rng: random.Rng) -> Name {
+  Name { given: one_of(edit rng, given_names), family: one_of(edit rng, family_names) }
+}
+
+fn Model.any_id_of_person(edit self, id: Int) -> Int { one_of(edit @rng, @people[id].ids) }
+
+fn Model.any_id_of_institution(edit self, id: Int) -> Int {
+  one_of(edit @rng, @institutions[id].ids)
+}
+
+// Returns the member or the administrator, with any of the member's ids to put in a path.
+fn Model.editor_of(edit self, id: Int) -> Colleague {
+  client = if @rng.below(4) == 0 { admin() } else { copy @people[id].colleague.client }
+  Colleague { id: @any_id_of_person(id), client }
+}
+
+// ## Changes, each made to both the server and the model
+
+fn Model.add_person(edit self) {
+  name = any_name(edit @rng)
+  colleague = add_member(name.given, name.family)
+  id = colleague.id
+  @people[id] = ModelPerson { ids: [id], colleague, name }
+  @set_affiliations(id)
+  @set_grants(id)
+}
+
+fn Model.add_institution(edit self) {
+  name = one_of(edit @rng, institution_names)
+  id = add_institution(name)
+  @institutions[id] = ModelInstitution { ids: [id], name }
+}
+
+fn Model.edit_institution(edit self) {
+  id = one_of(edit @rng, @institutions.keys())
+  (name, address) = (one_of(edit @rng, institution_names), one_of(edit @rng, addresses))
+  body = json.object().put("name", name).put("address", address).finish()
+  expect admin().put("/institutions/{id}", body).status() == 204
+  @institutions[id].name = name
+  @institutions[id].address = address
+}
+
+fn Model.rename(edit self, id: Int) {
+  name = any_name(edit @rng)
+  @editor_of(id).rename(name.given, name.family)
+  @people[id].name = name
+}
+
+fn Model.set_affiliations(edit self, id: Int) {
+  chosen = some_of(edit @rng, @institutions.keys(), 3) + some_of(edit @rng, @institutions.keys(), 1)
+  sent = chosen.map(institution => @any_id_of_institution(institution))
+  @editor_of(id).set_affiliations(sent)
+  @people[id].institutions = once_each(chosen)
+}
+
+fn Model.set_grants(edit self, id: Int) {
+  count = @rng.below(4)
+  chosen = List.filled_by(count, _ => ModelGrant {
+    funder: one_of(edit @rng, @institutions.keys()),
+    award: one_of(edit @rng, awards),
+  })
+
+  var sent = List<(Int, Str)>()
+  for grant in chosen {
+    sent.push((@any_id_of_institution(grant.funder), grant.award))
+  }
+
+  @editor_of(id).set_grants(sent)
+  @people[id].grants = once_each(chosen)
+}
+
+fn Model.merge_people(edit self) {
+  [duplicate, into] = pick(edit @rng, @people.keys(), 2) else return
+  expect merge("people", duplicate, into).status() == 204
+  gone = @people.swap_remove(duplicate) else panic("the duplicate was picked from these")
+  expect gone.colleague.client.get("/people").status() == 401
+
+  edit kept = @people[into]
+  kept.ids += gone.ids
+  kept.institutions = once_each(kept.institutions + gone.institutions)
+  kept.grants = once_each(kept.grants + gone.grants)
+  for edit paper in @papers {
+    paper.authors = merged(paper.authors, duplicate, into)
+    paper.confirmed = merged(paper.confirmed, duplicate, into)
+    if paper.lead == duplicate { paper.lead = into }
+  }
+}
+
+fn Model.merge_institutions(edit self) {
+  [duplicate, into] = pick(edit @rng, @institutions.keys(), 2) else return
   expect merge("institutions", duplicate, into).status() == 204
-  @institutions = merged(@institutions, duplicate, into)
+  gone = @institutions.swap_remove(duplicate) else panic("the duplicate was picked from these")
+  @institutions[into].ids += gone.ids
   for id in @people.keys() {
     edit person = @people[id]
     person.institutions = merged(person.institutions, duplicate, into)
-    person.funders = merged(person.funders, duplicate, into)
+    for edit grant in person.grants {
+      if grant.funder == duplicate { grant.funder = into }
+    }
+
+    person.grants = once_each(person.grants)
   }
 }
 
-// Makes one change, to both the server and the model.
-fn Model.step(edit self, edit rng: random.Rng, paper: Str) {
-  id = pick(edit rng, @people.keys(), 1)[0]
+fn Model.start_paper(edit self, size: Size) {
+  authors = pick(edit @rng, @people.keys(), size)
+  path = start_paper(authors.map(id => @people[id].colleague))
+  @papers.push(ModelPaper { path, lead: authors[0], authors })
+}
+
+fn Model.set_authors(edit self, at: Size) {
+  lead = @papers[at].lead
+  var chosen = some_of(edit @rng, @people.keys(), 5) + [lead]
+  @rng.shuffle(edit chosen)
+  body = scenes.authors_json(chosen.map(id => @any_id_of_person(id)))
+
+  edit paper = @papers[at]
+  expect @people[lead].colleague.client.put("{paper.path}/authors", body).status() == 204
+  paper.authors = once_each(chosen)
+  paper.confirmed.retain(id => chosen.has(id))
+}
+
+fn ModelPaper.set_title(edit self, who: Colleague, title: Str) {
+  status = who.client.put("{@path}/title", json.object().put("title", title).finish()).status()
+  expect status == if who.id == @lead { 204 } else { 403 }
+  if status == 204 { @title = title }
+}
+
+fn ModelPaper.set_lead(edit self, id: Int) {
+  status = admin().put("{@path}/lead", json.object().put("person_id", id).finish()).status()
+  expect status == if @authors.has(id) { 204 } else { 400 }
+  if status == 204 { @lead = id }
+}
+
+fn ModelPaper.confirm(edit self, who: Colleague) {
+  status = who.confirm(@path)
+  expect status == if @authors.has(who.id) { 204 } else { 403 }
+  if status == 204 { @confirmed.push(who.id) }
+}
+
+fn ModelPaper.withdraw(edit self, who: Colleague) {
+  status = who.withdraw(@path)
+  expect status == if @authors.has(who.id) { 204 } else { 403 }
+  if status == 204 { @confirmed.retain(id => id != who.id) }
+}
+
+fn Model.step(edit self) {
+  id = one_of(edit @rng, @people.keys())
   who = copy @people[id].colleague
-  match rng.below(12) {
-    0 => if pick(edit rng, @people.keys(), 2) is [duplicate, into] {
-      @merge_people(duplicate, into)
+  at = @rng.below(@papers.size)
+  match @rng.below(20) {
+    0 | 1 => @merge_people()
+    2 | 3 => @merge_institutions()
+    4 => @add_person()
+    5 => @add_institution()
+    6 => @edit_institution()
+    7 => @rename(id)
+    8 | 9 => @set_affiliations(id)
+    10 | 11 => @set_grants(id)
+    12 | 13 => @set_authors(at)
+    14 => @papers[at].set_title(who, "Title {@rng.below(100)}")
+    15 => {
+      sent = @any_id_of_person(id)
+      @papers[at].set_lead(sent)
     }
-    1 => if pick(edit rng, @institutions, 2) is [duplicate, into] {
-      @merge_institutions(duplicate, into)
-    }
-    2 | 3 => {
-      @authors = once_each(pick(edit rng, @people.keys(), 4) + [@lead])
-      @confirmed = @confirmed.filter(each_id => @authors.has(each_id))
-      @people[@lead].colleague.set_authors(paper, @authors.map(author => @people[author].colleague))
-    }
-    4..=6 => {
-      @people[id].institutions = pick(edit rng, @institutions, 3)
-      who.set_affiliations(@people[id].institutions)
-    }
-    7 | 8 => {
-      @people[id].funders = pick(edit rng, @institutions, 2)
-      who.set_grants(@people[id].funders.map(funder => (funder, "A"[..])))
-    }
-    9 => {
-      expect who.withdraw(paper) == if @authors.has(id) { 204 } else { 403 }
-      @confirmed.retain(other => other != id)
-    }
-    else => {
-      expect who.confirm(paper) == if @authors.has(id) { 204 } else { 403 }
-      if @authors.has(id) { @confirmed.push(id) }
-    }
+    16 => @papers[at].withdraw(who)
+    else => @papers[at].confirm(who)
   }
 }
 
-fn Model.compare(self, paper: Str) {
-  shown = json.decode<Credits>(admin().get(paper).json_at("credits"))
-  expect shown.authors.map(author => Int(author.person_id)) == @authors
-  expect scenes.unconfirmed(paper) == @authors.filter(id => not @confirmed.has(id))
+// ## What the server should show
 
-  numbered = shown.affiliations.map(entry => Int(entry.institution.id))
-  expect numbered == once_each(@authors.flat_map(id => @people[id].institutions))
-  for at, author in shown.authors {
-    expect author.marks.map(mark => numbered[mark - 1]) == @people[@authors[at]].institutions
-  }
+fn Model.institution(self, id: Int) -> Institution {
+  known = @institutions[id]
+  Institution { id: InstitutionId(id), name: known.name, address: known.address }
+}
 
-  funders = shown.funding.map(credit => Int(credit.grant.funder.id))
-  expect funders == once_each(@authors.flat_map(id => @people[id].funders))
-  for at, credit in shown.funding {
-    holders = credit.holders.map(position => @authors[position - 1])
-    expect holders == @authors.filter(id => @people[id].funders.has(funders[at]))
+fn Model.profile(self, id: Int) -> Profile {
+  person = @people[id]
+  Profile {
+    id: PersonId(id),
+    name: person.name,
+    affiliations: person.institutions.map(institution => @institution(institution)),
+    grants: person.grants.map(grant => Grant {
+      funder: @institution(grant.funder),
+      award: grant.award,
+    }),
   }
 }
 
-test "a draft matches the model after each random edit or merge" {
+fn Model.credits_of(self, paper: ModelPaper) -> Credits {
+  plain_credits.credits_of(paper.authors.map(id => @profile(id)))
+}
+
+data ShownPaper is json.Json {
+  title: Text,
+  lead_id: Int,
+  status: Text,
+  credits: Credits,
+  text: Wording,
+  missing_confirmations: List<Person>,
+}
+
+fn Model.compare_paper(self, paper: ModelPaper) {
+  expected = @credits_of(paper)
+  missing = paper.authors.filter(id => not paper.confirmed.has(id))
+  expect json.decode<ShownPaper>(admin().get(paper.path).body) == ShownPaper {
+    title: paper.title,
+    lead_id: paper.lead,
+    status: "draft",
+    text: plain_credits.text_of(expected),
+    credits: expected,
+    missing_confirmations: missing.map(id => Person { id: PersonId(id), name: @people[id].name }),
+  }
+}
+
+fn listed_papers(query: Str) -> List<Text> {
+  reply = admin().get("/papers?{query}")
+  List.filled_by(reply.int_at("items.size"), at => "/papers/{reply.int_at("items.{at}.id")}")
+}
+
+fn Model.compare_person(self, id: Int, asked_id: Int) {
+  expect json.decode<Profile>(admin().get("/people/{asked_id}").body) == @profile(id)
+  own = @papers.filter(paper => paper.authors.has(id))
+  expect listed_papers("author={asked_id}") == own.map(paper => paper.path)
+  expect listed_papers("awaiting={asked_id}")
+    == own.filter(paper => not paper.confirmed.has(id)).map(paper => paper.path)
+}
+
+fn Model.compare(edit self) {
+  for paper in @papers { @compare_paper(paper) }
+  id = one_of(edit @rng, @people.keys())
+  asked_id = @any_id_of_person(id)
+  @compare_person(id, asked_id)
+}
+
+type Seed = u64 where it < 32
+
+test "every paper matches the model after each random change" (seed: Seed) {
   set_time_limit(120s)
-  seed = each(0..6)
   with_server(() => {
-    var rng = random.new(u64(seed))
-    team = List.filled_by(7, at => add_member("Member", "Number {at}"))
-    paper = start_paper(team)
-    var model = Model {
-      people: Map.of(team, colleague => (colleague.id, ModelPerson { colleague })),
-      institutions: List.filled_by(7, at => add_institution("Institute {at}")),
-      lead: team[0].id,
-      authors: team.map(colleague => colleague.id),
-    }
+    var model = Model { rng: random.new(seed) }
+    for _ in 0..7 { model.add_institution() }
+    for _ in 0..7 { model.add_person() }
+    for size in [7, 3] { model.start_paper(size) }
 
     for _ in 0..50 {
-      model.step(edit rng, paper)
-      model.compare(paper)
+      model.step()
+      model.compare()
     }
   })
 }
