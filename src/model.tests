@@ -38,6 +38,7 @@ data ModelPaper {
   lead: Int,
   authors: List<Int>,
   confirmed: List<Int> = [],
+  submitted: Credits? = none,
 }
 
 data Model {
@@ -176,6 +177,10 @@ fn Model.start_paper(edit self, size: Size) {
   @papers.push(ModelPaper { path, lead: authors[0], authors })
 }
 
+fn ModelPaper.unless_submitted(self, status: Int) -> Int {
+  if @submitted is none { status } else { 409 }
+}
+
 fn Model.set_authors(edit self, at: Size) {
   lead = @papers[at].lead
   var chosen = some_of(edit @rng, @people.keys(), 5) + [lead]
@@ -183,40 +188,83 @@ fn Model.set_authors(edit self, at: Size) {
   body = scenes.authors_json(chosen.map(id => @any_id_of_person(id)))
 
   edit paper = @papers[at]
-  expect @people[lead].colleague.client.put("{paper.path}/authors", body).status() == 204
+  status = @people[lead].colleague.client.put("{paper.path}/authors", body).status()
+  expect status == paper.unless_submitted(204)
+  if status != 204 { return }
   paper.authors = once_each(chosen)
   paper.confirmed.retain(id => chosen.has(id))
 }
 
 fn ModelPaper.set_title(edit self, who: Colleague, title: Str) {
   status = who.client.put("{@path}/title", json.object().put("title", title).finish()).status()
-  expect status == if who.id == @lead { 204 } else { 403 }
+  expect status == if who.id == @lead { @unless_submitted(204) } else { 403 }
   if status == 204 { @title = title }
 }
 
 fn ModelPaper.set_lead(edit self, id: Int) {
   status = admin().put("{@path}/lead", json.object().put("person_id", id).finish()).status()
-  expect status == if @authors.has(id) { 204 } else { 400 }
+  expect status == @unless_submitted(if @authors.has(id) { 204 } else { 400 })
   if status == 204 { @lead = id }
 }
 
 fn ModelPaper.confirm(edit self, who: Colleague) {
   status = who.confirm(@path)
-  expect status == if @authors.has(who.id) { 204 } else { 403 }
+  expect status == if @authors.has(who.id) { @unless_submitted(204) } else { 403 }
   if status == 204 { @confirmed.push(who.id) }
 }
 
 fn ModelPaper.withdraw(edit self, who: Colleague) {
   status = who.withdraw(@path)
-  expect status == if @authors.has(who.id) { 204 } else { 403 }
+  expect status == if @authors.has(who.id) { @unless_submitted(204) } else { 403 }
   if status == 204 { @confirmed.retain(id => id != who.id) }
+}
+
+fn Model.submit(edit self, at: Size, id: Int) {
+  paper = copy @papers[at]
+  is_confirmed = paper.authors.all(author => paper.confirmed.has(author))
+  status = @people[id].colleague.submit(paper.path)
+  expect status
+    == if id != paper.lead { 403 } else if is_confirmed { paper.unless_submitted(204) } else { 409 }
+  if status != 204 { return }
+
+  @papers[at].submitted = @credits_of(paper)
+  @start_paper(5)  // so that there are always two drafts
+}
+
+// Random confirmations would seldom be complete, so this gathers all but perhaps one.
+fn Model.confirm_and_submit(edit self, at: Size) {
+  silent = some_of(edit @rng, @papers[at].authors, 1)
+  for id in copy @papers[at].authors {
+    if not silent.has(id) { @papers[at].confirm(@people[id].colleague) }
+  }
+
+  @submit(at, @papers[at].lead)
+}
+
+fn Model.correct_name(edit self, at: Size, id: Int) {
+  name = any_name(edit @rng)
+  person = @people[id]
+  edit paper = @papers[at]
+  status = person.colleague.client.put("{paper.path}/own-name", json.encode(name)).status()
+  expect status
+    == if not paper.authors.has(id) { 403 } else if paper.submitted is none { 409 } else { 204 }
+
+  edit stored = paper.submitted else return
+  own = stored.authors.map(author => person.ids.has(Int(author.person_id)))
+  everyone =
+    List.filled_by(own.size, entry => if own[entry] { name } else { stored.authors[entry].name })
+  for entry, is_own in own {
+    if not is_own { continue }
+    stored.authors[entry].name = name
+    stored.authors[entry].printed = plain_credits.printed(everyone, entry)
+  }
 }
 
 fn Model.step(edit self) {
   id = one_of(edit @rng, @people.keys())
   who = copy @people[id].colleague
   at = @rng.below(@papers.size)
-  match @rng.below(20) {
+  match @rng.below(28) {
     0 | 1 => @merge_people()
     2 | 3 => @merge_institutions()
     4 => @add_person()
@@ -232,7 +280,10 @@ fn Model.step(edit self) {
       @papers[at].set_lead(sent)
     }
     16 => @papers[at].withdraw(who)
-    else => @papers[at].confirm(who)
+    17 | 18 => @papers[at].confirm(who)
+    19 => @submit(at, id)
+    20..=22 => @confirm_and_submit(at)
+    else => @correct_name(at, id)
   }
 }
 
@@ -257,7 +308,7 @@ fn Model.profile(self, id: Int) -> Profile {
 }
 
 fn Model.credits_of(self, paper: ModelPaper) -> Credits {
-  plain_credits.credits_of(paper.authors.map(id => @profile(id)))
+  paper.submitted else plain_credits.credits_of(paper.authors.map(id => @profile(id)))
 }
 
 data ShownPaper is json.Json {
@@ -275,7 +326,7 @@ fn Model.compare_paper(self, paper: ModelPaper) {
   expect json.decode<ShownPaper>(admin().get(paper.path).body) == ShownPaper {
     title: paper.title,
     lead_id: paper.lead,
-    status: "draft",
+    status: if paper.submitted is none { "draft" } else { "submitted" },
     text: plain_credits.text_of(expected),
     credits: expected,
     missing_confirmations: missing.map(id => Person { id: PersonId(id), name: @people[id].name }),
@@ -312,7 +363,7 @@ test "every paper matches the model after each random change" (seed: Seed) {
     for _ in 0..7 { model.add_person() }
     for size in [7, 3] { model.start_paper(size) }
 
-    for _ in 0..50 {
+    for _ in 0..70 {
       model.step()
       model.compare()
     }
