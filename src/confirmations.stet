@@ -39,7 +39,26 @@ pub fn missing(paper: Credits, confirmed: [PersonId]) -> List<Person> {
       == (paper.authors.any(author => author.person_id == id) and not confirmed.has(id))
   }
 
-  paper.authors
-    .filter(author => not confirmed.has(author.person_id))
+  // They have the author list's order and names, and nobody is asked twice.
+  claim result == yet_to_confirm(paper.authors, confirmed)
+  claim if paper.authors.all_distinct(author => author.person_id) {
+    result.all_distinct(person => person.id)
+  }
+
+  var people = List<Person>()
+  for at, author in paper.authors {
+    invariant people == yet_to_confirm(paper.authors[..at], confirmed)
+
+    if not confirmed.has(author.person_id) {
+      people.push(Person { id: author.person_id, name: author.name })
+    }
+  }
+
+  people
+}
+
+spec fn yet_to_confirm(authors: [credits.Author], confirmed: [PersonId]) -> [Person] {
+  authors
     .map(author => Person { id: author.person_id, name: author.name })
+    .filter(person => not confirmed.has(person.id))
 }
