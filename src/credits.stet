@@ -23,11 +23,11 @@ pub data Credits is Json {
 pub fn build(listed: [Profile]) -> Credits {
   claim describe(result, first_appearances(listed))
   claim every at, author in result.authors {
-    author.printed == names.printed(forms_of(first_appearances(listed)), at)
+    author.printed == names.printed(forms_of(names_in(result.authors)), at)
   }
 
   people = first_appearances(listed)
-  forms = forms_of(people)
+  forms = forms_of(people.map(person => person.name))
   numbering = affiliations.number(people.map(person => person.affiliations))
   Credits {
     authors: List.filled_by(people.size, at => Author {
@@ -46,9 +46,8 @@ pub fn build(listed: [Profile]) -> Credits {
 pub fn Credits.with_corrected_name(self, ids: [PersonId], name: Name) -> Credits {
   claim only_renames(self, result, ids, name)
 
-  forms = @authors.map(
-    author => names.forms_of(if ids.has(author.person_id) { name } else { author.name })
-  )
+  everyone = @authors.map(author => if ids.has(author.person_id) { name } else { author.name })
+  forms = forms_of(everyone)
   authors = List.filled_by(@authors.size, at => {
     author = @authors[at]
     if ids.has(author.person_id) {
@@ -58,9 +57,12 @@ pub fn Credits.with_corrected_name(self, ids: [PersonId], name: Name) -> Credits
     }
   })
 
+  prove names_in(authors) == everyone
   Credits { ..self, authors }
 }
 
+// Whether the entries for `ids` now have `name`, printed as a draft of these authors would print
+// it, and nothing else has changed.
 pub spec fn only_renames(before: Credits, after: Credits, ids: [PersonId], name: Name) -> Bool {
   after.affiliations == before.affiliations
     and after.funding == before.funding
@@ -68,16 +70,19 @@ pub spec fn only_renames(before: Credits, after: Credits, ids: [PersonId], name:
     and every at, was in before.authors {
       now = after.authors[at]
       if ids.has(was.person_id) {
-        now.name == name and now.person_id == was.person_id and now.marks == was.marks
+        now.name == name
+          and now.person_id == was.person_id
+          and now.marks == was.marks
+          and now.printed == names.printed(forms_of(names_in(after.authors)), at)
       } else {
         now == was
       }
     }
 }
 
-fn forms_of(people: [Profile]) -> List<names.Forms> {
-  people.map(person => names.forms_of(person.name))
-}
+fn forms_of(everyone: [Name]) -> List<names.Forms> { everyone.map(names.forms_of) }
+
+spec fn names_in(authors: [Author]) -> [Name] { authors.map(author => author.name) }
 
 spec fn describe(credits: Credits, people: [Profile]) -> Bool {
   credits.authors.size == people.size

@@ -31,6 +31,18 @@ pub fn printed(authors: [Forms], at: Size) -> Printed {
     or means_only(authors, at, authors[at].short, result.in_funding)
     or means_only(authors, at, authors[at].full, result.in_funding)
 
+  // It has the first of those that will do.
+  claim result.in_funding
+    == if not could_be_another(authors, at, authors[at].initials) {
+      authors[at].initials.text
+    } else if not could_be_another(authors, at, authors[at].short) {
+      authors[at].short.text
+    } else if not could_be_another(authors, at, authors[at].full) {
+      authors[at].full.text
+    } else {
+      "{authors[at].full.text} (author {at + 1})"
+    }
+
   own = authors[at]
   byline = if is_ambiguous(authors, at, own.short) { own.full } else { own.short }
   in_funding = if not is_ambiguous(authors, at, own.initials) {
@@ -49,6 +61,10 @@ pub proof fn abbreviations_differ(authors: [Forms], one: Size, other: Size) {
   require one < authors.size, other < authors.size, one != other
   claim if printed(authors, one).byline == printed(authors, other).byline {
     authors[one].full.text == authors[other].full.text
+  }
+
+  claim if key_of(printed(authors, one).byline) == key_of(printed(authors, other).byline) {
+    authors[one].full.key == authors[other].full.key
   }
 }
 
