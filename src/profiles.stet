@@ -8,7 +8,8 @@ import server/verbs { Verbs }
 import ./access { ProfileEditor }
 import ./appearances { first_appearances }
 import ./lines { FilledLine }
-import ./team { Grant, Institution, InstitutionId, Name, PersonId, Profile }
+import ./profile_rows { AffiliationRow, GrantRow, PersonRow }
+import ./team { Institution, InstitutionId, PersonId, Profile }
 
 const max_affiliations = 20
 const max_grants = 20
@@ -23,45 +24,41 @@ pub fn add_routes(edit router: http.Router<Text>) {
 
 fn show(_: SignedIn<Text>, edit tx: Tx, id: PersonId) -> Profile { load(edit tx, [id])[0] }
 
-data PersonRow is Row { asked_id: PersonId, id: PersonId, name: Name }
-data AffiliationRow is Row { person_id: PersonId, institution: Institution }
-data GrantRow is Row { person_id: PersonId, funder: Institution, award: FilledLine }
-
 // Returns a profile for each id, in the same order, with every merge followed. It fails with 404 if
 // an id is nobody's.
 pub fn load(edit tx: Tx, ids: [PersonId]) -> List<Profile> {
+  claim if succeeds { team.are_consistent(result) }
+  claim if succeeds {
+    last read_rows(_, ids) returned rows and result == rows.profiles(ids)
+  }
+
+  read_rows(edit tx, ids).profiles(ids)
+}
+
+fn read_rows(edit tx: Tx, ids: [PersonId]) -> profile_rows.Rows {
   people = tx.all<PersonRow>("""
     select asked.id as asked_id, kept.id, kept.given, kept.family
     from {access.people()} asked
     join {access.people()} kept on kept.id = asked.current_id
     where asked.id = any({ids})
     """)
-  current_ids = Map.of(people, person => (person.asked_id, person.id))
+  current_ids = people.map(person => person.id)
   affiliations = tx.all<AffiliationRow>("""
-    select person_id, kept.id, kept.name, kept.address
-    from {access.affiliations()}
-    join {access.institutions()} named on named.id = institution_id
-    join {access.institutions()} kept on kept.id = named.current_id
-    where person_id = any({current_ids.values()}) order by position
+    select person_id, institution.current_id as institution_id
+    from {access.affiliations()} join {access.institutions()} on institution.id = institution_id
+    where person_id = any({current_ids}) order by position
     """)
   grants = tx.all<GrantRow>("""
-    select person_id, kept.id, kept.name, kept.address, award
-    from {access.grants()}
-    join {access.institutions()} named on named.id = funder_id
-    join {access.institutions()} kept on kept.id = named.current_id
-    where person_id = any({current_ids.values()}) order by position
+    select person_id, institution.current_id as funder_id, award
+    from {access.grants()} join {access.institutions()} on institution.id = funder_id
+    where person_id = any({current_ids}) order by position
     """)
+  named = affiliations.map(row => row.institution_id) + grants.map(row => row.funder_id)
+  institutions = tx.all<Institution>(
+    "select id, name, address from {access.institutions()} where id = any({named})"
+  )
 
-  var profiles = Map.of(people, person => (person.id, Profile { id: person.id, name: person.name }))
-  for row in affiliations {
-    _ = profiles[row.person_id].affiliations.push_unique(row.institution)
-  }
-
-  for row in grants {
-    _ = profiles[row.person_id].grants.push_unique(Grant { funder: row.funder, award: row.award })
-  }
-
-  ids.map(id => profiles[error.found(current_ids.get(id))])
+  profile_rows.Rows { people, affiliations, grants, institutions }
 }
 
 // ## Writing

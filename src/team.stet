@@ -30,6 +30,24 @@ pub data Profile is Json {
   grants: List<Grant> = [],
 }
 
+// Whether one id gives one value in all of these, and nobody has an institution twice.
+pub spec fn are_consistent(profiles: [Profile]) -> Bool {
+  every one in profiles {
+    one.affiliations.all_distinct(institution => institution.id)
+      and every other in profiles { agree(one, other) }
+  }
+}
+
+pub spec fn agree(one: Profile, other: Profile) -> Bool {
+  (one.id != other.id or one == other)
+    and (every a in one.affiliations {
+      every b in other.affiliations { a.id != b.id or a == b }
+    })
+    and every a in one.grants {
+      every b in other.grants { a.funder.id != b.funder.id or a.funder == b.funder }
+    }
+}
+
 pub type PaperId = distinct Int
 pub PaperId is Json
 pub PaperId is Row
