@@ -24,6 +24,20 @@ pub spec fn are_first_appearances<T: Exact>(firsts: [T], items: [T]) -> Bool {
     and follow_order_of(firsts, items)
 }
 
+// If one key gives one item, first appearances are the same by key as by value.
+pub proof fn same_by_key<T: Exact, K: Exact>(firsts: [T], items: [T], key: fn(T) -> K) {
+  require are_first_appearances(firsts, items)
+  require every a in items {
+    every b in items { (key(a) == key(b)) == (a == b) }
+  }
+
+  claim are_first_appearances(firsts.map(key), items.map(key))
+
+  prove every first in firsts {
+    position_in(items.map(key), key(first)) == position_in(items, first)
+  }
+}
+
 spec fn follow_order_of<T: Exact>(firsts: [T], items: [T]) -> Bool {
   every later in 0..firsts.size {
     every earlier in 0..later {

@@ -1,7 +1,7 @@
 // A paper's complete credits: its author list, numbered affiliations and funding.
 import json { Json }
 import ./affiliations { Affiliation }
-import ./appearances { first_appearances }
+import ./appearances { are_first_appearances, first_appearances }
 import ./funding
 import ./names
 import ./team { Name, PersonId, Profile }
@@ -21,10 +21,23 @@ pub data Credits is Json {
 
 // `listed` is in the lead's order. It has someone twice if two of its people have been merged.
 pub fn build(listed: [Profile]) -> Credits {
+  proved require team.are_consistent(listed)
   claim describe(result, first_appearances(listed))
   claim every at, author in result.authors {
     author.printed == names.printed(forms_of(names_in(result.authors)), at)
   }
+
+  // A merged person appears once, in the earlier of their positions.
+  claim are_first_appearances(
+    result.authors.map(author => author.person_id),
+    listed.map(person => person.id),
+  ) by {
+    appearances.same_by_key(first_appearances(listed), listed, person => person.id)
+    prove result.authors.map(author => author.person_id)
+      == first_appearances(listed).map(person => person.id)
+  }
+
+  claim have_no_repeats(result) by { nothing_repeats(result, first_appearances(listed)) }
 
   people = first_appearances(listed)
   forms = forms_of(people.map(person => person.name))
@@ -96,4 +109,26 @@ spec fn describe(credits: Credits, people: [Profile]) -> Bool {
         and author.name == people[at].name
         and affiliations.point_to(author.marks, credits.affiliations, people[at].affiliations)
     }
+}
+
+// Whether no institution or grant is listed twice, and no author has a mark twice.
+spec fn have_no_repeats(credits: Credits) -> Bool {
+  credits.affiliations.all_distinct(entry => entry.institution.id)
+    and credits.funding.all_distinct(credit => (credit.grant.funder.id, credit.grant.award))
+    and every author in credits.authors { author.marks.all_distinct(mark => mark) }
+}
+
+proof fn nothing_repeats(credits: Credits, people: [Profile]) {
+  require describe(credits, people), team.are_consistent(people)
+  claim have_no_repeats(credits)
+
+  prove every at, entry in credits.affiliations {
+    credits.affiliations.map(other => other.institution)[at] == entry.institution
+      and people.any(person => person.affiliations.has(entry.institution))
+  }
+
+  prove every at, credit in credits.funding {
+    credits.funding.map(other => other.grant)[at] == credit.grant
+      and people.any(person => person.grants.has(credit.grant))
+  }
 }

@@ -51,3 +51,17 @@ test "a merged person takes the earlier position on each draft, and initials exp
     expect byline(twin_first) == "J. Smith"
   })
 }
+
+test "an author who had both halves of a merged institution gets one mark and one credit" {
+  with_server(() => {
+    (ann, typo, jpl) = (add_member("Ann", "Lee"), add_institution("JLP"), add_institution("JPL"))
+    ann.set_affiliations([typo, jpl])
+    ann.set_grants([(typo, "J1"), (jpl, "J1")])
+    expect merge("institutions", typo, jpl).status() == 204
+    expect wording_of(start_paper([ann])) == Wording {
+      authors: "A. Lee [1]",
+      affiliations: ["[1] JPL"],
+      funding: "This work was supported by JPL (J1 to A.L.).",
+    }
+  })
+}
