@@ -19,6 +19,12 @@ import ./profiles
 import ./institutions
 import ./people
 
+// Each way to write a submission goes through the function whose claims say what may be stored.
+claim never uses access.submission_to_add except [submissions.store]
+claim never uses submissions.store except [submissions.submit]
+claim never uses access.submission_to_correct except [submissions.store_correction]
+claim never uses submissions.store_correction except [submissions.correct_name]
+
 fn add_routes(edit router: http.Router<Text>) {
   people.add_routes(edit router)
   institutions.add_routes(edit router)

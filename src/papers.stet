@@ -88,7 +88,23 @@ data Paper is Json {
 }
 
 fn show(_: SignedIn<Text>, edit tx: Tx, id: PaperId) -> Paper {
-  summary = error.found(tx.find<Summary>(summaries(), id))
+  claim if succeeds {
+    last find_summary(_, id) returned summary
+      and result.summary == format.Flat(summary)
+      and match summary.status {
+        :submitted => last submitted_credits(_, id) returned some(stored)
+          and result.credits == stored
+          and result.missing_confirmations.is_empty()
+        :draft => last rebuild_credits(_, id) returned rebuilt
+          and result.credits == rebuilt
+          and last confirmations.load(_, id) returned confirmed
+          and result.missing_confirmations == confirmations.missing(rebuilt, confirmed)
+      }
+  }
+
+  claim if succeeds { result.text == wording.of(result.credits) }
+
+  summary = find_summary(edit tx, id)
   (shown, missing_confirmations) = match summary.status {
     :submitted => (row.required(submitted_credits(edit tx, id)), List<Person>())
     :draft => {
@@ -106,6 +122,10 @@ fn show(_: SignedIn<Text>, edit tx: Tx, id: PaperId) -> Paper {
   }
 }
 
+fn find_summary(edit tx: Tx, id: PaperId) -> Summary {
+  error.found(tx.find<Summary>(summaries(), id))
+}
+
 pub fn submitted_credits(edit tx: Tx, id: PaperId) -> Credits? {
   stored = try tx.one<json.AsText<Credits>>(
     "select credits from {access.submissions()} where paper_id = {id}"
@@ -114,8 +134,18 @@ pub fn submitted_credits(edit tx: Tx, id: PaperId) -> Credits? {
 }
 
 pub fn rebuild_credits(edit tx: Tx, id: PaperId) -> Credits {
-  listed = tx.all<PersonId>(
+  claim if succeeds {
+    last listed_authors(_, id) returned listed
+      and last profiles.load(_, listed) returned people
+      and result == credits.build(people)
+  }
+
+  listed = listed_authors(edit tx, id)
+  credits.build(profiles.load(edit tx, listed))
+}
+
+fn listed_authors(edit tx: Tx, id: PaperId) -> List<PersonId> {
+  tx.all<PersonId>(
     "select person_id from {access.authorships()} where paper_id = {id} order by position"
   )
-  credits.build(profiles.load(edit tx, listed))
 }

@@ -8,7 +8,7 @@ import ./access { Author, Lead }
 import ./confirmations
 import ./credits { Credits }
 import ./papers
-import ./team { Name }
+import ./team { Name, PaperId }
 
 pub fn add_routes(edit router: http.Router<Text>) {
   router.with(papers.whole_credits, group => {
@@ -18,10 +18,16 @@ pub fn add_routes(edit router: http.Router<Text>) {
 }
 
 fn submit(lead: Lead, edit tx: Tx) {
-  claim before store(_, _, stored) {
-    last confirmations.load(_, lead.paper) returned confirmed
-      and every author in stored.authors { confirmed.has(author.person_id) }
+  // What's stored is this draft's credits, all of whose authors have confirmed.
+  claim before store(by, _, stored) {
+    by.paper == lead.paper
+      and last papers.rebuild_credits(_, lead.paper) returned draft
+      and stored == draft
+      and is_confirmed(lead.paper)
   }
+
+  claim store called or not is_confirmed(lead.paper)
+  claim if succeeds { store returned _ }
 
   final = papers.rebuild_credits(edit tx, lead.paper)
   if not confirmations.missing(final, confirmations.load(edit tx, lead.paper)).is_empty() {
@@ -29,6 +35,12 @@ fn submit(lead: Lead, edit tx: Tx) {
   }
 
   store(lead, edit tx, final)
+}
+
+spec fn is_confirmed(paper: PaperId) -> Bool {
+  last papers.rebuild_credits(_, paper) returned draft
+    and last confirmations.load(_, paper) returned confirmed
+    and every author in draft.authors { confirmed.has(author.person_id) }
 }
 
 fn store(lead: Lead, edit tx: Tx, final: Credits) {
@@ -40,10 +52,14 @@ fn store(lead: Lead, edit tx: Tx, final: Credits) {
 }
 
 fn correct_name(author: Author, edit tx: Tx, name: Name) {
-  claim before store_correction(_, _, stored) {
-    last papers.submitted_credits(_, author.paper) returned some(submitted)
+  claim before store_correction(by, _, stored) {
+    by.paper == author.paper
+      and last papers.submitted_credits(_, author.paper) returned some(submitted)
       and credits.only_renames(submitted, stored, author.ids, name)
   }
+
+  claim store_correction called or not papers.submitted_credits returned some(_)
+  claim if succeeds { store_correction returned _ }
 
   current = papers.submitted_credits(edit tx, author.paper)
     else fail error.conflict("A draft takes your name from your profile.", code: "not_submitted")
