@@ -125,5 +125,34 @@ pub Migrations is db.Schema {
       "submission",
       "new.credits - 'authors' = old.credits - 'authors'",
     ),
+    db_rules.on_update(
+      "submission_keeps_its_paper_and_time",
+      "submission",
+      "new.paper_id = old.paper_id and new.submitted_at = old.submitted_at",
+    ),
+    // A rule with a subquery copies each column that it reads, and for the largest paper's whole
+    // credits that would take seconds.
+    db.step(
+      "add_submitted_authors",
+      """
+        alter table submission
+          add column authors jsonb generated always as (credits -> 'authors') stored
+        """,
+    ),
+    // This counts people and not entries, since a merged person may have several.
+    db_rules.on_update(
+      "one_persons_name_is_corrected",
+      "submission",
+      """
+        (select
+          bool_and(was.entry - 'name' - 'printed'
+            is not distinct from now.entry - 'name' - 'printed')
+          and count(distinct person.current_id) filter (where was.entry <> now.entry) <= 1
+        from jsonb_array_elements(old.authors) with ordinality as was (entry, place)
+        full join jsonb_array_elements(new.authors) with ordinality as now (entry, place)
+          on now.place = was.place
+        left join person on person.id = (was.entry ->> 'person_id')::bigint)
+        """,
+    ),
   ]
 }

@@ -1,0 +1,69 @@
+// Tries the database's own rules with statements that no route would send.
+import error
+import keys
+import sql
+import server/scenarios
+import server/test_db
+import ./scenes { add_institution, add_member, admin, start_paper, with_server }
+
+with scenarios
+with Keys, keys.KeyChecks = scenes.test_keys()
+
+// People 1 and 2 have confirmed papers 1 and 2, of which only the first has been submitted. Person
+// 3 is on neither.
+fn with_two_papers(scene: fn()) {
+  with_server(() => {
+    (ann, bo, _) = (add_member("Ann", "Lee"), add_member("Bo", "Kim"), add_member("Cy", "Fry"))
+    ann.set_affiliations([add_institution("JPL"), add_institution("GFZ")])
+    for paper in [start_paper([ann, bo]), start_paper([ann, bo])] {
+      expect ann.confirm(paper) == 204 and bo.confirm(paper) == 204
+    }
+
+    expect ann.submit("/papers/1") == 204
+    scene()
+  })
+}
+
+fn send(statement: sql.Statement) -> Int {
+  with db.Pool = db.new_pool(), db.Db = test_db.of_scene() { db.execute(statement) }
+}
+
+fn expect_refused(rule: Str, statement: sql.Statement) {
+  var refusal = ""
+  _ = send(statement) catch error.Error(problem) { refusal = "{problem.detail()}" }
+  expect refusal.contains(rule)
+}
+
+fn set_in_authors(path: Str, value: Str) -> sql.Statement {
+  "update submission set credits = jsonb_set(credits, string_to_array('authors.' || {path}, '.'), {value}::text::jsonb)"
+}
+
+test "only one person's name can change in a submission's authors" {
+  with_two_papers(() => {
+    rule = "one_persons_name_is_corrected"
+    expect_refused(rule, set_in_authors("0.marks", "[2,1]"))
+    expect_refused(rule, set_in_authors("1.person_id", "3"))
+    expect_refused(rule, set_in_authors("2", `{"person_id":3}`))
+    expect_refused(rule, "update submission set credits = credits #- array['authors', '1']")
+    expect_refused(rule, "update submission set credits = credits - 'authors'")
+    expect_refused(rule, """
+      update submission set credits = jsonb_set(credits, array['authors'],
+        jsonb_build_array(credits -> 'authors' -> 1, credits -> 'authors' -> 0))
+      """)
+    expect_refused(
+      rule,
+      "update submission set credits = regexp_replace(credits::text, 'Lee|Kim', 'Roy', 'g')::jsonb",
+    )
+
+    expect send("update submission set credits = replace(credits::text, 'Kim', 'Gim')::jsonb") == 1
+    expect scenes.byline("/papers/1") == "A. Lee [1,2] and B. Gim"
+  })
+}
+
+test "a submission can't be backdated, or moved to another paper" {
+  with_two_papers(() => {
+    rule = "submission_keeps_its_paper_and_time"
+    expect_refused(rule, "update submission set submitted_at = submitted_at - interval '1 day'")
+    expect_refused(rule, "update submission set paper_id = 2")
+  })
+}
