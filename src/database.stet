@@ -154,5 +154,33 @@ pub Migrations is db.Schema {
         left join person on person.id = (was.entry ->> 'person_id')::bigint)
         """,
     ),
+    db_rules.on_update(
+      "submitted_paper_is_fixed",
+      "paper",
+      "not exists (select 1 from submission where submission.paper_id = old.id)",
+    ),
+    db_rules.on_insert(
+      "submitted_paper_gains_no_author",
+      "authorship",
+      "not exists (select 1 from submission where submission.paper_id = new.paper_id)",
+    ),
+    db_rules.on_delete(
+      "submitted_paper_loses_no_author",
+      "authorship",
+      "not exists (select 1 from submission where submission.paper_id = old.paper_id)",
+    ),
+    db_rules.on_insert(
+      "submitted_paper_gains_no_confirmation",
+      "confirmation",
+      "not exists (select 1 from submission where submission.paper_id = new.paper_id)",
+    ),
+    db_rules.on_delete(
+      "submitted_paper_loses_no_confirmation",
+      "confirmation",
+      "not exists (select 1 from submission where submission.paper_id = old.paper_id)",
+    ),
+    // These rows are only ever added or deleted, and an update would get around the rules for that.
+    db_rules.on_update("authorship_is_never_updated", "authorship", "false"),
+    db_rules.on_update("confirmation_is_never_updated", "confirmation", "false"),
   ]
 }

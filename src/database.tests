@@ -67,3 +67,34 @@ test "a submission can't be backdated, or moved to another paper" {
     expect_refused(rule, "update submission set paper_id = 2")
   })
 }
+
+test "a submitted paper's title, lead, authors and confirmations are fixed, and a draft's aren't" {
+  with_two_papers(() => {
+    for (rule, statement) in edits_of(1) { expect_refused(rule, statement) }
+    for (_, statement) in edits_of(2) { expect send(statement) == 1 }
+
+    expect_refused(
+      "authorship_is_never_updated",
+      "update authorship set position = -position where paper_id = 1",
+    )
+    expect_refused(
+      "confirmation_is_never_updated",
+      "update confirmation set paper_id = 1 where person_id = 3",
+    )
+  })
+}
+
+// Each has the rule that refuses it once the paper is submitted.
+fn edits_of(paper: Int) -> List<(Text, sql.Statement)> {
+  [
+    ("submitted_paper_is_fixed", "update paper set title = 'Ice' where id = {paper}"),
+    ("submitted_paper_is_fixed", "update paper set lead_id = 2 where id = {paper}"),
+    ("gains_no_author", "insert into authorship values ({paper}, 2, 3)"),
+    ("loses_no_author", "delete from authorship where paper_id = {paper} and person_id = 1"),
+    ("gains_no_confirmation", "insert into confirmation values ({paper}, 3)"),
+    (
+      "loses_no_confirmation",
+      "delete from confirmation where paper_id = {paper} and person_id = 1",
+    ),
+  ]
+}
