@@ -182,5 +182,29 @@ pub Migrations is db.Schema {
     // These rows are only ever added or deleted, and an update would get around the rules for that.
     db_rules.on_update("authorship_is_never_updated", "authorship", "false"),
     db_rules.on_update("confirmation_is_never_updated", "confirmation", "false"),
+    db_rules.on_insert(
+      "submitted_authors_have_confirmed",
+      "submission",
+      """
+        not exists (
+          select 1 from jsonb_array_elements(new.authors) as credited (entry)
+          where (credited.entry ->> 'person_id')::bigint not in (
+            select person.current_id
+            from confirmation join person on person.id = confirmation.person_id
+            where confirmation.paper_id = new.paper_id))
+        """,
+    ),
+    db_rules.on_insert(
+      "submitted_authors_are_the_drafts",
+      "submission",
+      """
+        jsonb_path_query_array(new.authors, '$[*].person_id') = (
+          select jsonb_agg(listed.current_id order by listed.earliest)
+          from (
+            select person.current_id, min(authorship.position) as earliest
+            from authorship join person on person.id = authorship.person_id
+            where authorship.paper_id = new.paper_id group by person.current_id) listed)
+        """,
+    ),
   ]
 }

@@ -98,3 +98,27 @@ fn edits_of(paper: Int) -> List<(Text, sql.Statement)> {
     ),
   ]
 }
+
+const submit_second: Sql =
+  "insert into submission (paper_id, credits) select 2, credits from submission"
+
+test "a submission needs every author's confirmation" {
+  with_two_papers(() => {
+    expect send("delete from confirmation where paper_id = 2 and person_id = 2") == 1
+    expect_refused("submitted_authors_have_confirmed", "{submit_second}")
+    expect send("insert into confirmation values (2, 2)") == 1
+    expect send("{submit_second}") == 1
+  })
+}
+
+test "a submission needs exactly its draft's authors, in their order" {
+  with_two_papers(() => {
+    expect send("insert into confirmation values (2, 3)") == 1
+    others: List<List<Int>> = [[], [1], [2, 1], [1, 2, 3]]
+    for listed in others {
+      _ = send("delete from authorship where paper_id = 2")
+      for at, id in listed { _ = send("insert into authorship values (2, {at}, {id})") }
+      expect_refused("submitted_authors_are_the_drafts", "{submit_second}")
+    }
+  })
+}
