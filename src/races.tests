@@ -1,0 +1,55 @@
+// Each pair of requests has to end as it would if one of them had come first.
+import keys
+import tasks
+import server/scenarios
+import ./scenes {
+  add_institution, add_member, admin, byline, merge, start_paper, unconfirmed, with_server,
+}
+
+with scenarios
+with Keys, keys.KeyChecks = scenes.test_keys()
+
+fn at_once(request: concurrent fn(Size) -> Int) -> List<Int> {
+  simulate(only: [], () => tasks.map_index(2, at => request(at)))
+}
+
+test "a grant that's given to a duplicate during its merge isn't lost" {
+  with_server(() => {
+    (ann, twin, nasa) = (add_member("Ann", "Lee"), add_member("Ann", "Li"), add_institution("NASA"))
+    statuses = at_once(at => {
+      if at == 0 { return merge("people", twin.id, ann.id).status() }
+      admin().put("/people/{twin.id}/grants", scenes.grants_json([(nasa, "N1")])).status()
+    })
+
+    expect statuses == [204, 204] and ann.profile().grants.map(grant => grant.award) == ["N1"]
+  })
+}
+
+test "a paper that's submitted during a merge has all of the merge, or none of it" {
+  with_server(() => {
+    (ann, twin) = (add_member("Ann", "Lee"), add_member("Ann", "Li"))
+    twin.set_affiliations([add_institution("JPL")])
+    paper = start_paper([ann, twin])
+    expect ann.confirm(paper) == 204 and twin.confirm(paper) == 204
+    statuses = at_once(at => {
+      if at == 0 { merge("people", twin.id, ann.id).status() } else { ann.submit(paper) }
+    })
+
+    expect statuses == [204, 204]
+    expect byline(paper) is "A. Lee [1]" | "A. Lee and A. Li [1]"
+  })
+}
+
+test "a confirmation that races its author's removal doesn't count once they're put back" {
+  with_server(() => {
+    (ann, bo) = (add_member("Ann", "Lee"), add_member("Bo", "Kim"))
+    (paper, alone) = (start_paper([ann, bo]), scenes.authors_json([ann.id]))
+    statuses = at_once(at => {
+      if at == 0 { ann.client.put("{paper}/authors", alone).status() } else { bo.confirm(paper) }
+    })
+
+    expect statuses is [204, 204 | 403]
+    ann.set_authors(paper, [ann, bo])
+    expect unconfirmed(paper) == [ann.id, bo.id]
+  })
+}
