@@ -21,7 +21,7 @@ pub type Administrator = Staff<Text>
 
 const administrator_id: Str = "administrator"
 
-data PersonKey is Row { id: PersonId, current_id: PersonId }
+pub data PersonKey is Row { id: PersonId, current_id: PersonId }
 
 // The administrator's token is a setting. A member's is stored, as its hash.
 pub fn sign_in(request: http.SignInRequest, admin_token: keys.Key) -> auth.SignIn<Text> {

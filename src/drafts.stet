@@ -37,15 +37,22 @@ data NewAuthors is Json { person_ids: List<PersonId> }
 data Authorship is Row { paper_id: PaperId, position: Int, person_id: PersonId }
 
 fn set_authors(lead: Lead, edit tx: Tx, new: NewAuthors) {
-  ids = first_appearances(new.person_ids)
+  known = tx.all<access.PersonKey>(
+    "select id, current_id from {access.people()} where id = any({new.person_ids})"
+  )
+  current = Map.of(known, key => (key.id, key.current_id))
+  ids = first_appearances(new.person_ids.map(id => current.get(id) else id))
   error.check(
     ids.size <= max_authors,
     "A paper may have up to {max_authors} authors.",
     code: "too_many",
   )
-  current_ids = tx.all<PersonId>("select current_id from {access.people()} where id = any({ids})")
-  error.check(current_ids.size == ids.size, "There's no such person.", code: "unknown_person")
-  error.check(current_ids.has(lead.id), "The lead has to be an author.", code: "lead_not_listed")
+  error.check(
+    new.person_ids.all(id => current.has(id)),
+    "There's no such person.",
+    code: "unknown_person",
+  )
+  error.check(ids.has(lead.id), "The lead has to be an author.", code: "lead_not_listed")
 
   rows = access.authorships_to_edit(lead, edit tx)
   tx.execute("delete from {rows}")
@@ -53,7 +60,7 @@ fn set_authors(lead: Lead, edit tx: Tx, new: NewAuthors) {
     Authorship { paper_id: lead.paper, position, person_id: ids[position] }
   }))
 
-  access.drop_unlisted_confirmations(lead, edit tx, current_ids)
+  access.drop_unlisted_confirmations(lead, edit tx, ids)
 }
 
 data NewLead is Json { person_id: PersonId }

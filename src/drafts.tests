@@ -59,3 +59,19 @@ test "the administrator passes the lead to another author" {
 }
 
 fn lead_json(id: Int) -> Text { json.object().put("person_id", id).finish() }
+
+test "a merged person counts once toward the limit, even if both of their ids are sent" {
+  set_time_limit(120s)
+  with_server(() => {
+    ann = add_member("Ann", "Lee")
+    ids = [ann.id] + List.filled_by(
+      500,
+      at => admin().post("/people", scenes.name_json("", "N{at}")).int_at("id"),
+    )
+    paper = start_paper([ann])
+    expect ann.client.put("{paper}/authors", authors_json(ids)).text_at("code") == "too_many"
+    expect scenes.merge("people", ids[500], ann.id).status() == 204
+    expect ann.client.put("{paper}/authors", authors_json(ids)).status() == 204
+    expect scenes.unconfirmed(paper) == ids[..500]
+  })
+}

@@ -67,13 +67,13 @@ data NewAffiliations is Json { institution_ids: List<InstitutionId> }
 data StoredAffiliation is Row { person_id: PersonId, position: Int, institution_id: InstitutionId }
 
 fn set_affiliations(editor: ProfileEditor, edit tx: Tx, new: NewAffiliations) {
-  ids = first_appearances(new.institution_ids)
+  current = current_ids_of(edit tx, new.institution_ids)
+  ids = first_appearances(new.institution_ids.map(id => current[id]))
   error.check(
     ids.size <= max_affiliations,
     "A person may have up to {max_affiliations} affiliations.",
     code: "too_many",
   )
-  check_known(edit tx, ids)
 
   rows = access.affiliations_to_edit(editor)
   tx.execute("delete from {rows}")
@@ -87,13 +87,17 @@ data NewGrants is Json { grants: List<NewGrant> }
 data StoredGrant is Row { person_id: PersonId, position: Int, grant: NewGrant }
 
 fn set_grants(editor: ProfileEditor, edit tx: Tx, new: NewGrants) {
-  grants = first_appearances(new.grants)
+  current = current_ids_of(edit tx, new.grants.map(grant => grant.funder_id))
+  grants = first_appearances(new.grants.map(grant => NewGrant {
+    ..grant,
+    funder_id: current[grant.funder_id],
+  }))
+
   error.check(
     grants.size <= max_grants,
     "A person may have up to {max_grants} grants.",
     code: "too_many",
   )
-  check_known(edit tx, grants.map(grant => grant.funder_id))
 
   rows = access.grants_to_edit(editor)
   tx.execute("delete from {rows}")
@@ -116,11 +120,17 @@ pub fn absorb(editor: ProfileEditor, edit tx: Tx, duplicate: PersonId) {
   set_grants(editor, edit tx, NewGrants { grants })
 }
 
-fn check_known(edit tx: Tx, ids: [InstitutionId]) {
-  known = tx.all<InstitutionId>("select id from {access.institutions()} where id = any({ids})")
+data InstitutionKey is Row { id: InstitutionId, current_id: InstitutionId }
+
+fn current_ids_of(edit tx: Tx, ids: [InstitutionId]) -> Map<InstitutionId, InstitutionId> {
+  known = tx.all<InstitutionKey>(
+    "select id, current_id from {access.institutions()} where id = any({ids})"
+  )
+  current = Map.of(known, key => (key.id, key.current_id))
   error.check(
-    ids.all(id => known.has(id)),
+    ids.all(id => current.has(id)),
     "There's no such institution.",
     code: "unknown_institution",
   )
+  current
 }

@@ -42,3 +42,15 @@ test "a list that's refused changes nothing" {
     expect ann.profile() == before
   })
 }
+
+test "a merged institution counts once toward a limit, even if both of its ids are sent" {
+  with_server(() => {
+    ann = add_member("Ann", "Lee")
+    ids = List.filled_by(21, at => add_institution("Institute {at}"))
+    expect scenes.merge("institutions", ids[20], ids[0]).status() == 204
+    ann.set_affiliations(ids)
+    ann.set_grants(ids.map(id => (id, "A")))
+    expect ann.profile().affiliations.map(institution => Int(institution.id)) == ids[..20]
+    expect ann.profile().grants.map(grant => Int(grant.funder.id)) == ids[..20]
+  })
+}
