@@ -65,3 +65,25 @@ test "an author who had both halves of a merged institution gets one mark and on
     }
   })
 }
+
+// The other tests read replies into the server's own records, so they'd miss a renamed field.
+test "a paper's JSON has the fields that clients read" {
+  with_server(() => {
+    (ann, jpl) = (add_member("Ann", "Lee"), add_institution("JPL"))
+    ann.set_affiliations([jpl])
+    ann.set_grants([(jpl, "J1")])
+    name = `{"given":"Ann","family":"Lee"}`
+    institution = `{"id":1,"name":"JPL","address":""}`
+    parts: List<Str> = [
+      `{"id":1,"title":"Gravity","lead_id":1,"status":"draft","credits":{"authors":[`,
+      `{"person_id":1,"name":NAME,"printed":{"byline":"A. Lee","in_funding":"A.L."},"marks":[1]}],`,
+      `"affiliations":[{"number":1,"institution":INSTITUTION}],`,
+      `"funding":[{"grant":{"funder":INSTITUTION,"award":"J1"},"holders":[1]}]},`,
+      `"text":{"authors":"A. Lee [1]","affiliations":["[1] JPL"],`,
+      `"funding":"This work was supported by JPL (J1 to A.L.)."},`,
+      `"missing_confirmations":[{"id":1,"name":NAME}]}`,
+    ]
+    expect admin().get(start_paper([ann])).body
+      == parts.join("").replace("NAME", name).replace("INSTITUTION", institution)
+  })
+}
