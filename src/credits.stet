@@ -33,8 +33,6 @@ pub fn build(listed: [Profile]) -> Credits {
     listed.map(person => person.id),
   ) by {
     appearances.same_by_key(first_appearances(listed), listed, person => person.id)
-    prove result.authors.map(author => author.person_id)
-      == first_appearances(listed).map(person => person.id)
   }
 
   claim have_no_repeats(result) by { nothing_repeats(result, first_appearances(listed)) }
