@@ -24,10 +24,10 @@
 - An author's marks are in the order of their own affiliations, so they may read [2,1]. An author may have none.
 - A draft credits all of each author's current affiliations and grants.
 - A funder is an institution, and is merged as one. Two grants are the same if their funders are, and their award numbers match exactly.
-- Something that's sent twice in a list counts once, in its earlier place.
+- Something that's sent twice in a list counts once, in its earlier place, even if one of the two has a merged duplicate's id.
 - The lead has to be an author, needn't go first, and confirms like anyone else.
 - A confirmation outlasts edits to the draft. It ends if its author withdraws it or is taken off the list.
 - A merged person has the kept person's name and token, and their affiliations and grants followed by the duplicate's. They lead what either led, and have confirmed what either confirmed. A merge that would overfill a profile is refused.
 - A merge can't be undone. A duplicate's id then stands for the one that was kept, except in another merge, a new token, an institution's edit or a new lead, which need the current id.
-- A submitted paper's title, lead and confirmations are fixed too, and its credits keep the ids that they were submitted with.
+- A submitted paper's title, lead and confirmations are fixed too, and its credits keep the ids that they were submitted with. Its `lead_id` follows a merge.
 - A name correction is for one paper, and leaves the profile alone.

@@ -62,14 +62,23 @@ A list has up to 100 `items`, and a `next` to pass as `?after=`. `/papers?author
 
 ## What's checked
 
-**Proved,** of the code that works on what was read from the database:
-- Affiliations are numbered from one in order of first appearance, with no gaps, repeats or unused entries, and each author's marks point to exactly their institutions.
-- A profile that's listed twice, as a merged person's is, appears once, in its earlier position. Nobody else is lost or reordered.
-- A draft spells a name out just when its short form fits a co-author, so two entries look alike only if the full names do. A funding credit's name for an author fits only them, or else has their position. Making a name's initials, and deciding which spellings look alike, are only tested.
-- Each of the authors' grants is credited once, to all who hold it and to nobody else.
-- The missing confirmations are exactly those of the authors who haven't confirmed, and submitting stores no credits that have such an author.
-- A name correction changes only the names in the entries under the caller's ids. How the new name is abbreviated is only tested.
+**Proved,** whatever rows the database returns. The numbers are those of the rules in NOTES.md.
 
-**Only tested:** all of the SQL, which includes following merges, finding a caller's ids and confirmations, and showing a submitted paper's stored credits; who may call each route; requests that race; and the wording of `text`. The tests compare drafts with a plain model, and run the largest paper through the built server.
+| Rule | What's proved | Where the proof stops |
+|-|-|-|
+| 1 | A draft's affiliations are numbered from one in order of first appearance, with no gaps or unused entries, and no institution's id twice. An author's marks point to exactly their institutions, in their order, and never repeat. | Finding the institution that a duplicate was merged into is only tested. |
+| 2 | Each person's id is on a draft once, in the earliest of its positions. Nobody else is lost or reordered. | Finding the person that a duplicate was merged into, and joining their profiles, are only tested. |
+| 3 | A draft spells a name out just when its short form fits a co-author, so two entries look alike only if the full names do. A funding credit has the first form that fits only that author, or else their position. | Making a name's three forms, and deciding which spellings look alike, are only tested. |
+| 4 | Each funder's award is credited once on a draft, to all who hold it and to nobody else. They're named once each, in the author list's order. | Following a funder's merge is only tested. |
+| 5 | Submitting stores that draft's credits. A submitted paper shows its stored credits, and a draft those that were rebuilt for the request. A correction gives the caller's entries the new name, printed as a draft would print it, and changes nothing else. | Telling whether a paper is submitted, saving and reading its credits, and finding the caller's ids are only tested. |
+| 6 | The missing confirmations are exactly the authors who haven't confirmed, once each and in order. A lead's submission goes on to be stored just when there are none. | Finding the confirmations, and ending them, are only tested. |
 
-**Checked by the database on each write:** a submission isn't deleted, its affiliation list and grants don't change, and a duplicate has no token and points straight to the row that was kept.
+A paper's `text` is proved to be made from the `credits` in the same reply. No proof rules out a panic, or says what a SQL statement does. The compiler checks that only submitting and correcting call the functions that write a submission.
+
+**Checked by the database at each commit,** whichever code made the change:
+- A new submission has exactly its draft's authors, in order, and they've all confirmed.
+- A submission isn't deleted. An update of it can change only one person's name and its printed forms. The database doesn't know who asked.
+- A submitted paper's title, lead, author list and confirmations don't change.
+- A duplicate has no token, and points straight to the row that was kept.
+
+**Only tested:** all of the SQL; who may call each route (rule 7); that nobody else's replies depend on a member's token; requests that race; the limits on lists; and the JSON and the wording of `text`. The tests compare drafts, submitted papers and their text with a plain model after each of many random changes, send generated requests to look for a 500, and run the largest paper through the built server.
