@@ -1,4 +1,5 @@
 import keys
+import tasks
 import server/access_test { Customer }
 import server/request_search
 import server/scenarios
@@ -8,6 +9,15 @@ import ./scenes { add_member, admin, start_paper, with_server }
 
 with scenarios
 with Keys, keys.KeyChecks = scenes.test_keys()
+
+const staff_only: List<Text> = [
+  "POST /people",
+  "POST /people/:id/token",
+  "POST /people/:duplicate/merge",
+  "PUT /institutions/:id",
+  "POST /institutions/:duplicate/merge",
+  "PUT /papers/:id/lead",
+]
 
 fn set_up_authors(name: Str) -> Customer {
   (lead, co_author) = (add_member("Lead", name), add_member("Co", name))
@@ -30,14 +40,7 @@ fn set_up_authors(name: Str) -> Customer {
   Customer {
     people: [lead.client, co_author.client],
     staff: [admin()],
-    staff_only: [
-      "POST /people",
-      "POST /people/:id/token",
-      "POST /people/:duplicate/merge",
-      "PUT /institutions/:id",
-      "POST /institutions/:duplicate/merge",
-      "PUT /papers/:id/lead",
-    ],
+    staff_only,
     never_changes: [
       (others, "select person::text from person where id = {lead.id}"),
       (others, "select * from affiliation where person_id = {lead.id}"),
@@ -93,5 +96,40 @@ test "no reply to anyone else depends on a member's token" {
       outsiders: [bo.client, scenarios.anonymous()],
       () => admin().post("/people/{ann.id}/token", ""),
     )
+  })
+}
+
+type TokenEnd = replaced | merged
+
+// The member owns the profile or the paper in the path, and is signed in before their token ends.
+fn status_as_token_ends(method: Str, pattern: Str, end: TokenEnd) -> Int {
+  (ann, kept) = (add_member("Ann", "Lee"), add_member("Ann", "Li"))
+  path = pattern.replace("/papers/:id", start_paper([ann])).replace(":id", "{ann.id}")
+  statuses = tasks.map_index(2, at => {
+    if at == 0 {
+      return ann.client.with_slow_body(1s).call(method, path, `{}`).status()
+    }
+
+    scenarios.wait(500ms)
+    match end {
+      :replaced => admin().post("/people/{ann.id}/token", "").status()
+      :merged => scenes.merge("people", ann.id, kept.id).status()
+    }
+  })
+
+  statuses[0]
+}
+
+test "no route accepts a token that ended while its request was arriving" {
+  set_time_limit(120s)
+  end = each(TokenEnd.all)
+  with_server(() => {
+    routes = scenarios.served_routes().filter(((method, pattern)) => {
+      pattern != "/healthz" and not staff_only.has("{method} {pattern}")
+    })
+
+    expect not routes.is_empty()
+    expect routes.filter(((method, pattern)) => status_as_token_ends(method, pattern, end) != 401)
+      == []
   })
 }
