@@ -17,7 +17,7 @@
 
 ## Other rules
 - Everyone who is signed in sees every profile and paper. Nothing is ever deleted but a confirmation or an entry in a list.
-- The administrator is a token and not a person, so can't be an author. They can issue any member's token, which ends that member's last one.
+- The administrator is a token and not a person, so can't be an author. They can issue any member's token, which ends that member's last one. A request that's still arriving or waiting with an ended token is refused, though a transaction that has already begun may commit.
 - A name, an address or an award number is one line of up to 200 characters, and a title of up to 1,000, with no space at either end. A given name may be empty.
 - An author list prints "J. Smith", or "Jane Smith" if that's ambiguous. A funding credit tries "J.S." first, and ends with "Jane Smith (author 3)" for namesakes.
 - Case, punctuation and invisible characters don't tell two names apart. Accents and middle initials do. A script without capitals isn't abbreviated.

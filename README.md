@@ -81,4 +81,4 @@ A paper's `text` is proved to be made from the `credits` in the same reply. No p
 - A submitted paper's title, lead, author list and confirmations don't change.
 - A duplicate has no token, and points straight to the row that was kept.
 
-**Only tested:** all of the SQL; who may call each route (rule 7); that nobody else's replies depend on a member's token; requests that race; the limits on lists; and the JSON and the wording of `text`. The tests compare drafts, submitted papers and their text with a plain model after each of many random changes, send generated requests to look for a 500, and run the largest paper through the built server.
+**Only tested:** all of the SQL; who may call each route (rule 7), and that each refuses a token that ended in mid-request; that nobody else's replies depend on a member's token; requests that race; the limits on lists; and the JSON and the wording of `text`. The tests compare drafts, submitted papers and their text with a plain model after each of many random changes, send generated requests to look for a 500, and run the largest paper through the built server.

@@ -9,3 +9,6 @@ limits src/main.stet
   only src/access may use server/tables
   only src/submissions may use src/access.submission_to_add, src/access.submission_to_correct
   nobody may use db.unchecked
+
+  // A route takes one of src/access.stet's callers, which check that the token is still current.
+  nobody may use http.SignedIn.admit, http.MaybeStaff.admit

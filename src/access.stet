@@ -17,26 +17,58 @@ import ./team { InstitutionId, PaperId, PersonId }
 // In order of rank, since the library knows a role by its number.
 pub type Role = member | administrator
 
-pub type Administrator = Staff<Text>
+pub type Administrator = Staff<Bearer>
 
-const administrator_id: Str = "administrator"
+// Whose token a request had when it arrived.
+pub type Bearer = administrator | member(id: PersonId, token_hash: [u8; 32])
+
+fn Bearer.account_id(self) -> Text {
+  match self {
+    :administrator => "administrator"
+    :member(id, _) => "{id}"
+  }
+}
 
 pub data PersonKey is Row { id: PersonId, current_id: PersonId }
 
 // The administrator's token is a setting. A member's is stored, as its hash.
-pub fn sign_in(request: http.SignInRequest, admin_token: keys.Key) -> auth.SignIn<Text> {
+pub fn sign_in(request: http.SignInRequest, admin_token: keys.Key) -> auth.SignIn<Bearer> {
   proof = auth.verify_key("ADMIN_TOKEN", request.bearer(), admin_token) catch e {
     return auth.key_unavailable(e)
   }
 
   if proof is not none {
-    return auth.by_proof_lookup(proof, _ => :found(copy administrator_id, Int(Role.administrator)))
+    return auth.by_proof_lookup_with_id(
+      proof,
+      _ => :found(Bearer.administrator, Int(Role.administrator)),
+      Bearer.account_id,
+    )
   }
 
-  auth.by_hash(request.bearer(), hash => {
+  auth.by_hash_with_id(request.bearer(), hash => {
     owner = People.whole().find_by_token<PersonKey>("token_hash", hash) else return :unknown
-    :found("{owner.id}", Int(Role.member))
-  })
+    :found(Bearer.member(owner.id, hash), Int(Role.member))
+  }, Bearer.account_id)
+}
+
+// Returns none for the administrator. Each `admit` begins with this, since a new token or a merge
+// may have ended the caller's token while their request was waiting.
+fn current_member(by: SignedIn<Bearer>, edit tx: Tx) -> PersonId? {
+  :member(id, token_hash) = by.id else return none
+  holder = people().where("token_hash = {token_hash}")
+  if tx.find<PersonKey>(holder, id) is none { fail error.new(401, code: "token_ended") }
+  id
+}
+
+// Any member, or the administrator.
+pub check Insider {}
+
+pub Insider is verbs.Caller<Bearer> {
+  checks = ["member or administrator"]
+  fn admit(take by: SignedIn<Bearer>, _: (), edit tx: Tx) -> Insider {
+    _ = current_member(by, edit tx)
+    Insider {}
+  }
 }
 
 // ## People
@@ -51,18 +83,15 @@ pub fn people_to_manage(_: Administrator) -> sql.Writable<People, sql.Everyone> 
 // Someone who can be an author, which the administrator can't.
 pub check Member { pub id: PersonId }
 
-pub Member is verbs.Caller<Text> {
+pub Member is verbs.Caller<Bearer> {
   checks = ["member"]
-  fn admit(take by: SignedIn<Text>, _: (), edit tx: Tx) -> Member { as_member(by, edit tx) }
+  fn admit(take by: SignedIn<Bearer>, _: (), edit tx: Tx) -> Member { as_member(by, edit tx) }
 }
 
-fn as_member(by: SignedIn<Text>, edit tx: Tx) -> Member {
-  id = by.id.to_int() else fail error.forbidden("The administrator can't act as an author.")
-  person = row.required(tx.find<PersonKey>(people(), id))
-
-  // A merge may have ended their token since it was checked.
-  if person.current_id != person.id { fail error.new(401, code: "merged") }
-  Member { id: person.id }
+fn as_member(by: SignedIn<Bearer>, edit tx: Tx) -> Member {
+  id = current_member(by, edit tx)
+    else fail error.forbidden("The administrator can't act as an author.")
+  Member { id }
 }
 
 // The administrator, or the member whom the path names.
@@ -70,11 +99,12 @@ pub check ProfileEditor { pub person: PersonId }
 
 data PersonPath { id: PersonId }
 
-pub ProfileEditor is verbs.Caller<Text> {
+pub ProfileEditor is verbs.Caller<Bearer> {
   checks = ["self or administrator"]
-  fn admit(take by: MaybeStaff<Text>, given: PersonPath, edit tx: Tx) -> ProfileEditor {
+  fn admit(take by: MaybeStaff<Bearer>, given: PersonPath, edit tx: Tx) -> ProfileEditor {
+    member = current_member(by.caller, edit tx)
     person = error.found(tx.find<PersonKey>(people(), given.id)).current_id
-    if by.staff is none and by.caller.id != "{person}" {
+    if by.staff is none and member != person {
       fail error.forbidden("That profile is someone else's.")
     }
 
@@ -165,9 +195,9 @@ pub check Lead { pub id: PersonId, pub paper: PaperId }
 
 data PaperPath { id: PaperId }
 
-pub Lead is verbs.Caller<Text> {
+pub Lead is verbs.Caller<Bearer> {
   checks = ["member", "lead"]
-  fn admit(take by: SignedIn<Text>, given: PaperPath, edit tx: Tx) -> Lead {
+  fn admit(take by: SignedIn<Bearer>, given: PaperPath, edit tx: Tx) -> Lead {
     member = as_member(by, edit tx)
     lead = error.found(tx.one<PersonId>("""
       select person.current_id from {papers()} join {people()} on person.id = paper.lead_id
@@ -203,9 +233,9 @@ pub fn authorships_to_edit(lead: Lead, edit tx: Tx) -> sql.Writable<Authorships,
 // An author of the paper that the path names. `ids` has their own, and their merged duplicates'.
 pub check Author { pub id: PersonId, pub ids: List<PersonId>, pub paper: PaperId }
 
-pub Author is verbs.Caller<Text> {
+pub Author is verbs.Caller<Bearer> {
   checks = ["member", "author"]
-  fn admit(take by: SignedIn<Text>, given: PaperPath, edit tx: Tx) -> Author {
+  fn admit(take by: SignedIn<Bearer>, given: PaperPath, edit tx: Tx) -> Author {
     member = as_member(by, edit tx)
     if not is_author(edit tx, given.id, member.id) {
       fail error.forbidden("Only the paper's authors may do that.")

@@ -6,7 +6,7 @@ import ./access { Author }
 import ./credits { Credits }
 import ./team { PaperId, Person, PersonId }
 
-pub fn add_routes(edit router: http.Router<Text>) {
+pub fn add_routes(edit router: http.Router<access.Bearer>) {
   router.change("PUT /papers/:id/confirmation", confirm)
   router.change("DELETE /papers/:id/confirmation", withdraw)
 }

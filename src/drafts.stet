@@ -12,7 +12,7 @@ import ./team { PaperId, PersonId }
 
 const max_authors = 500
 
-pub fn add_routes(edit router: http.Router<Text>) {
+pub fn add_routes(edit router: http.Router<access.Bearer>) {
   router.change("POST /papers", start)
   router.change("PUT /papers/:id/title", set_title)
   router.change("PUT /papers/:id/authors", set_authors)

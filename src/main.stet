@@ -25,7 +25,7 @@ claim never uses submissions.store except [submissions.submit]
 claim never uses access.submission_to_correct except [submissions.store_correction]
 claim never uses submissions.store_correction except [submissions.correct_name]
 
-fn add_routes(edit router: http.Router<Text>) {
+fn add_routes(edit router: http.Router<access.Bearer>) {
   people.add_routes(edit router)
   institutions.add_routes(edit router)
   profiles.add_routes(edit router)

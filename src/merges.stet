@@ -9,7 +9,7 @@ import ./access { Administrator }
 import ./profiles
 import ./team { InstitutionId, PersonId }
 
-pub fn add_routes(edit router: http.Router<Text>) {
+pub fn add_routes(edit router: http.Router<access.Bearer>) {
   router.change("POST /institutions/:duplicate/merge", merge_institutions)
   router.change("POST /people/:duplicate/merge", merge_people)
 }

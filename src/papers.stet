@@ -5,11 +5,11 @@ import format
 import json { Json }
 import sql { Row }
 import server/db { Page, Tx }
-import server/http { SignedIn }
+import server/http
 import server/owned
 import server/row
 import server/verbs { Verbs }
-import ./access
+import ./access { Insider }
 import ./confirmations
 import ./credits { Credits }
 import ./profiles
@@ -21,7 +21,7 @@ pub const max_build_time = 10s
 // For the routes that handle a paper's whole credits, which can be tens of megabytes.
 pub const whole_credits = http.Options { cpu: max_build_time, memory: 1 << 30 }
 
-pub fn add_routes(edit router: http.Router<Text>) {
+pub fn add_routes(edit router: http.Router<access.Bearer>) {
   router.read("GET /papers", list)
   router.with(whole_credits, group => group.query("GET /papers/:id", show))
 }
@@ -51,7 +51,7 @@ fn summaries() -> sql.Rows<Summary> {
 // `awaiting` picks the papers that still need that person's confirmation.
 data Filter is http.Query { author: PersonId? = none, awaiting: PersonId? = none }
 
-fn list(_: SignedIn<Text>, filter: Filter, paging: owned.Wanted<100>) -> Page<Summary> {
+fn list(_: Insider, filter: Filter, paging: owned.Wanted<100>) -> Page<Summary> {
   var rows = summaries()
   if filter.author is some(person) {
     rows = rows.where("id in (select paper_id from {listing(person)})")
@@ -87,7 +87,7 @@ data Paper is Json {
   missing_confirmations: List<Person>,
 }
 
-fn show(_: SignedIn<Text>, edit tx: Tx, id: PaperId) -> Paper {
+fn show(_: Insider, edit tx: Tx, id: PaperId) -> Paper {
   claim if succeeds {
     last find_summary(_, id) returned summary
       and result.summary == format.Flat(summary)

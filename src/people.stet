@@ -3,14 +3,14 @@ import json { Json }
 import sql { Row }
 import server/auth
 import server/db { Page, Tx }
-import server/http { Created, SignedIn }
+import server/http { Created }
 import server/owned
 import server/row
 import server/verbs { Verbs }
-import ./access { Administrator, ProfileEditor }
+import ./access { Administrator, Insider, ProfileEditor }
 import ./team { Name, Person, PersonId }
 
-pub fn add_routes(edit router: http.Router<Text>) {
+pub fn add_routes(edit router: http.Router<access.Bearer>) {
   router.read("GET /people", list)
   router.change("POST /people", add)
   router.change("PUT /people/:id/name", rename)
@@ -19,7 +19,7 @@ pub fn add_routes(edit router: http.Router<Text>) {
   router.change("POST /people/:id/token", replace_token, key: :ignored)
 }
 
-fn list(_: SignedIn<Text>, paging: owned.Wanted<100>) -> Page<Person> {
+fn list(_: Insider, paging: owned.Wanted<100>) -> Page<Person> {
   db.page<Person>(access.people().where("merged_into is null"), "id", paging.page())
 }
 

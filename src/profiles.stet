@@ -3,9 +3,9 @@ import error
 import json { Json }
 import sql { Row }
 import server/db { Tx }
-import server/http { SignedIn }
+import server/http
 import server/verbs { Verbs }
-import ./access { ProfileEditor }
+import ./access { Insider, ProfileEditor }
 import ./appearances { first_appearances }
 import ./lines { FilledLine }
 import ./profile_rows { AffiliationRow, GrantRow, PersonRow }
@@ -14,7 +14,7 @@ import ./team { Institution, InstitutionId, PersonId, Profile }
 const max_affiliations = 20
 const max_grants = 20
 
-pub fn add_routes(edit router: http.Router<Text>) {
+pub fn add_routes(edit router: http.Router<access.Bearer>) {
   router.query("GET /people/:id", show)
   router.change("PUT /people/:id/affiliations", set_affiliations)
   router.change("PUT /people/:id/grants", set_grants)
@@ -22,7 +22,7 @@ pub fn add_routes(edit router: http.Router<Text>) {
 
 // ## Reading
 
-fn show(_: SignedIn<Text>, edit tx: Tx, id: PersonId) -> Profile { load(edit tx, [id])[0] }
+fn show(_: Insider, edit tx: Tx, id: PersonId) -> Profile { load(edit tx, [id])[0] }
 
 // Returns a profile for each id, in the same order, with every merge followed. It fails with 404 if
 // an id is nobody's.

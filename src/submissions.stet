@@ -10,7 +10,7 @@ import ./credits { Credits }
 import ./papers
 import ./team { Name, PaperId }
 
-pub fn add_routes(edit router: http.Router<Text>) {
+pub fn add_routes(edit router: http.Router<access.Bearer>) {
   router.with(papers.whole_credits, group => {
     group.change("POST /papers/:id/submission", submit)
     group.change("PUT /papers/:id/own-name", correct_name)
