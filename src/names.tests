@@ -36,6 +36,26 @@ test "case, punctuation, invisible characters and an accent's encoding tell nobo
   expect bylines([("Émile", "Kis"), ("E\u{301}va", "Kis")]) == "Émile Kis, E\u{301}va Kis"
 }
 
+test "a family name is the same in Turkish capitals, in wide letters, and with any apostrophe or none" {
+  (one, other) = each(
+    ("Yıldız", "YILDIZ"),
+    ("Çelik", "ÇELİK"),
+    ("Sato", "Ｓａｔｏ"),
+    ("O'Neil", "O\u{2bc}Neil"),
+    ("O'Neil", "ONeil"),
+  )
+  expect bylines([("Ayşe", one), ("Ali", other)]) == "Ayşe {one}, Ali {other}"
+}
+
+test "Cyrillic or Greek initials aren't used if they look like a co-author's Latin ones" {
+  expect in_funding([("Анна", "Орлова"), ("Ann", "Olsen")]) == "А. Орлова, A. Olsen"
+  expect in_funding([("Νίκος", "Ρήγας"), ("Nina", "Park")]) == "Ν. Ρήγας, N. Park"
+}
+
+test "an invisible letter doesn't hide an initial" {
+  expect bylines([("Jane", "Smith"), ("\u{3164}John", "Smith")]) == "Jane Smith, \u{3164}John Smith"
+}
+
 test "names that spelling out can't tell apart get their positions in a funding credit" {
   namesakes = [("Wei", "Wang"), ("Wei", "Wang")]
   expect bylines(namesakes) == "Wei Wang, Wei Wang"
