@@ -68,3 +68,68 @@ test "any name can be printed" (name: Name) {
   expect not forms.initials.text.is_empty()
   expect forms.short.text.ends_with(name.family) and forms.full.text.ends_with(name.family)
 }
+
+// ## Every character
+// The claims hold whichever spellings `key_of` takes to be alike, so these say which it should.
+
+fn every_char(is_wanted: fn(Char) -> Bool) -> List<Char> {
+  var found = List<Char>()
+  for code in 0..=0x10ffff {
+    char = Char.of(u32(code)) else continue
+    if not char.is_unsafe_to_print() and is_wanted(char) { found.push(char) }
+  }
+
+  found
+}
+
+fn are_one_family(one: Str, other: Str) -> Bool {
+  bylines([("Jane", one), ("John", other)]) == "Jane {one}, John {other}"
+}
+
+test "no invisible character tells names apart, wherever it is" {
+  for char in every_char(unicode.is_default_ignorable) {
+    for spelling in ["_Le\u{301}e", "L_e\u{301}e", "Le_\u{301}e", "Le\u{301}e_"] {
+      hidden = spelling.replace("_", "{char}")
+      expect are_one_family("Lée", hidden)
+      expect bylines([("Luc", "Roy"), (hidden, "Roy")]) == "Luc Roy, {hidden} Roy"
+    }
+
+    expect bylines([("Émile", "Roy"), ("E{char}\u{301}va", "Roy")]).starts_with("Émile Roy")
+  }
+}
+
+test "no space or punctuation mark tells family names apart" {
+  for char in every_char(char => char.is_space() or unicode.is_punctuation_or_symbol(char)) {
+    expect are_one_family("O'Neil", "O{char}Neil") and are_one_family("ONeil", "O{char}Neil")
+  }
+}
+
+test "no letter tells family names apart by its case or its typeface" {
+  set_time_limit(120s)
+  for char in every_char(unicode.is_letter) {
+    family = "Ab{char}d"
+    in_turkish_capitals = unicode.upper(family.replace("i", "İ"))
+    for other in [
+      unicode.upper(family),
+      unicode.lower(family),
+      in_turkish_capitals,
+      unicode.nfkc(family),
+    ] {
+      expect are_one_family(family, other)
+    }
+  }
+}
+
+test "different letters and accents do tell family names apart" {
+  alphabet = each(
+    "abcdefghijklmnopqrstuvwxyzáäçéèíłñøšż",
+    "абвгдеёжзийклмнопрстуфхцчшщъыьэюя",
+    "αβγδεζηθικλμνξοπρστυφχψω",
+    "王李张",
+  )
+  for one in alphabet.chars {
+    for other in alphabet.chars {
+      expect are_one_family("A{one}", "A{other}") == (one == other)
+    }
+  }
+}
