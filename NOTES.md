@@ -20,7 +20,8 @@
 - The administrator is a token and not a person, so can't be an author. They can issue any member's token, which ends that member's last one. A request that's still arriving or waiting with an ended token is refused, though a transaction that has already begun may commit.
 - A name, an address or an award number is one line of up to 200 characters, and a title of up to 1,000, with no space at either end. A given name may be empty.
 - An author list prints "J. Smith", or "Jane Smith" if that's ambiguous. A funding credit tries "J.S." first, and ends with "Jane Smith (author 3)" for namesakes.
-- Case, punctuation and invisible characters don't tell two names apart. Accents and middle initials do. A script without capitals isn't abbreviated.
+- Case, typeface, spaces, punctuation and invisible characters don't tell two printed names apart, so even "Y. Zhou" and "Y. Z. Hou" are spelled out. Nor does the dot on a Turkish i, or a Greek or Cyrillic letter whose capital looks like another alphabet's. Accents and middle initials do.
+- A script without capitals isn't abbreviated.
 - An author's marks are in the order of their own affiliations, so they may read [2,1]. An author may have none.
 - A draft credits all of each author's current affiliations and grants.
 - A funder is an institution, and is merged as one. Two grants are the same if their funders are, and their award numbers match exactly.

@@ -108,16 +108,55 @@ pub fn forms_of(name: Name) -> Forms {
 fn form_of(text: Str) -> Form { Form { text, key: key_of(text) } }
 
 fn key_of(text: Str) -> Text {
-  var visible = ""
-  for char in unicode.name_key(text).chars {
-    if not unicode.is_default_ignorable(char) { visible.push_char(char) }
+  // Decomposing can turn a symbol into an accent, and a letter into one with a punctuation mark.
+  folded = significant(unicode.fold_full(unicode.nfkd(significant(text))))
+
+  var key = ""
+  for char in folded.chars {
+    is_dot_of_i = char == '\u{307}' and key.ends_with("i")  // Turkish capitalizes i as İ.
+    if not is_dot_of_i { key.push_char(look_alike(char)) }
   }
 
-  parts = unicode.split_where(visible, char => {
-    char.is_space() or unicode.is_punctuation_or_symbol(char)
-  })
+  key
+}
 
-  parts.filter(part => not part.is_empty()).join(" ")
+// Drops spaces, punctuation and invisible characters.
+fn significant(text: Str) -> Text {
+  var kept = ""
+  for char in text.chars {
+    is_dropped = char.is_space()
+      or unicode.is_punctuation_or_symbol(char)
+      or unicode.is_default_ignorable(char)
+      or char is '\u{2b9}'..='\u{2bf}'  // apostrophes that Unicode counts as letters
+    if not is_dropped { kept.push_char(char) }
+  }
+
+  kept
+}
+
+// Gives one letter for the Latin, Greek and Cyrillic ones whose capitals look the same.
+table look_alike(letter: Char) -> Char {
+  'α' or 'а'        => 'a'
+  'β' or 'в'        => 'b'
+  'с'               => 'c'
+  'ε' or 'е'        => 'e'
+  'η' or 'н'        => 'h'
+  'ι' or 'і' or 'ı' => 'i'
+  'ј'               => 'j'
+  'κ' or 'к'        => 'k'
+  'μ' or 'м'        => 'm'
+  'ν'               => 'n'
+  'ο' or 'о'        => 'o'
+  'ρ' or 'р'        => 'p'
+  'ѕ'               => 's'
+  'τ' or 'т'        => 't'
+  'χ' or 'х'        => 'x'
+  'υ' or 'у'        => 'y'
+  'ζ'               => 'z'
+  'г'               => 'γ'
+  'п'               => 'π'
+  'ф'               => 'φ'
+  else              => letter
 }
 
 // "Jean-Paul Henri" becomes "J.-P. H.", with `separator` between the words.
@@ -137,7 +176,8 @@ fn join_filled(parts: [Text], separator: Str) -> Text {
 // A script that has no capitals has no initials either, so its words stay whole.
 fn initial(word: Str) -> Text {
   (_, letters) = unicode.split_prefix_where(word, char => not lines.is_letter_or_digit(char))
-  first = letters.char_list().first() else return ""
+  visible = significant(letters)
+  first = visible.char_list().first() else return letters
   if not unicode.is_upper(first) and not unicode.is_lower(first) { return letters }
-  "{unicode.first_graphemes(letters, 1)}."
+  "{unicode.first_graphemes(visible, 1)}."
 }

@@ -109,14 +109,24 @@ test "no letter tells family names apart by its case or its typeface" {
   for char in every_char(unicode.is_letter) {
     family = "Ab{char}d"
     in_turkish_capitals = unicode.upper(family.replace("i", "İ"))
-    for other in [
+    spellings = [
       unicode.upper(family),
       unicode.lower(family),
       in_turkish_capitals,
       unicode.nfkc(family),
-    ] {
-      expect are_one_family(family, other)
-    }
+    ]
+    for other in spellings { expect other == family or are_one_family(family, other) }
+  }
+}
+
+test "no capital tells family names apart by its alphabet alone" {
+  (capitals, twins) = each(
+    ("ABEZHIKMNOPTYX", "ΑΒΕΖΗΙΚΜΝΟΡΤΥΧ"),    // Latin and Greek
+    ("ABEKMHOPCTYXIJS", "АВЕКМНОРСТУХІЈЅ"),  // Latin and Cyrillic
+    ("ΓΠΦ", "ГПФ"),                          // Greek and Cyrillic
+  )
+  for at, capital in capitals.char_list() {
+    expect are_one_family("{capital}", "{twins.char_list()[at]}")
   }
 }
 
