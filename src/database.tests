@@ -122,3 +122,13 @@ test "a submission needs exactly its draft's authors, in their order" {
     }
   })
 }
+
+// Postgres reuses the space of deleted rows, so they needn't lie in the order they were written.
+test "authors follow their positions, wherever their rows are stored" {
+  with_two_papers(() => {
+    _ = send("delete from authorship where paper_id = 2")
+    expect send("insert into authorship values (2, 2, 2), (2, 0, 3), (2, 1, 1)") == 3
+    _ = send("analyze authorship")  // so that the small table is read without its index
+    expect scenes.byline("/papers/2") == "C. Fry, A. Lee [1,2] and B. Kim"
+  })
+}
