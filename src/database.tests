@@ -1,10 +1,11 @@
-// Tries the database's own rules with statements that no route would send.
+// Tries the database's own rules, and reading its rows, with statements that no route would send.
 import error
 import keys
 import sql
 import server/scenarios
 import server/test_db
 import ./scenes { add_institution, add_member, admin, start_paper, with_server }
+import ./wording { Wording }
 
 with scenarios
 with Keys, keys.KeyChecks = scenes.test_keys()
@@ -130,5 +131,37 @@ test "authors follow their positions, wherever their rows are stored" {
     expect send("insert into authorship values (2, 2, 2), (2, 0, 3), (2, 1, 1)") == 3
     _ = send("analyze authorship")  // so that the small table is read without its index
     expect scenes.byline("/papers/2") == "C. Fry, A. Lee [1,2] and B. Kim"
+  })
+}
+
+// A submitted paper's text is worded on each read. So don't update this test for a new wording or a
+// new layout, which have to leave the papers that are already submitted as they were.
+test "a submission that an earlier release stored reads as it did then" {
+  with_two_papers(() => {
+    parts: List<Str> = [
+      `{"authors":[{"person_id":1,"name":{"given":"Ann","family":"Lee"},`,
+      `"printed":{"byline":"A. Lee","in_funding":"A.L."},"marks":[1,2]},`,
+      `{"person_id":2,"name":{"given":"Bo","family":"Kim"},`,
+      `"printed":{"byline":"B. Kim","in_funding":"B.K."},"marks":[]},`,
+      `{"person_id":3,"name":{"given":"Cy","family":"Fry"},`,
+      `"printed":{"byline":"C. Fry","in_funding":"C.F."},"marks":[2]}],`,
+      `"affiliations":[{"number":1,"institution":FIRST},{"number":2,"institution":SECOND}],`,
+      `"funding":[{"grant":{"funder":FIRST,"award":"J1"},"holders":[1,3]},`,
+      `{"grant":{"funder":SECOND,"award":"G1"},"holders":[1]},`,
+      `{"grant":{"funder":FIRST,"award":"J2"},"holders":[2]}]}`,
+    ]
+    stored = parts.join("")
+      .replace("FIRST", `{"id":1,"name":"JPL","address":"Pasadena"}`)
+      .replace("SECOND", `{"id":2,"name":"GFZ","address":""}`)
+    expect send("insert into authorship values (2, 2, 3)") == 1
+    expect send("insert into confirmation values (2, 3)") == 1
+    expect send("insert into submission (paper_id, credits) values (2, {stored}::text::jsonb)") == 1
+
+    expect scenes.wording_of("/papers/2") == Wording {
+      authors: "A. Lee [1,2], B. Kim and C. Fry [2]",
+      affiliations: ["[1] JPL, Pasadena", "[2] GFZ"],
+      funding: "This work was supported by JPL (J1 to A.L. and C.F.; J2 to B.K.)"
+        + " and GFZ (G1 to A.L.).",
+    }
   })
 }

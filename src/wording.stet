@@ -1,4 +1,5 @@
-// Writes credits out as text that can be pasted into a manuscript.
+// Writes credits out as text that can be pasted into a manuscript. Submitted papers are worded here
+// too, on each read, so a change of wording would reach them.
 import json { Json }
 import ./affiliations { Affiliation }
 import ./credits { Author, Credits }
