@@ -4,7 +4,12 @@
 - **Does the lead choose the whole order, or only its head?** SPEC.md says "who goes first". Here the lead gives the whole order, and a change of name moves nobody. An alphabetical tail would contradict "the earlier of their positions" whenever a merge changes a family name.
 - **May a paper be submitted with confirmations missing?** Here it may not. The lead can take a silent author off the list.
 - **What if both halves of a duplicate are on a submitted paper?** "Appears once" and "keep their credits" disagree. Here the paper keeps both entries, and the merged person's name correction changes both.
-- **What if a correction makes a co-author's initials ambiguous on a submitted paper?** Here only the corrected name is expanded, because the co-author didn't ask for a change.
+- **What if a correction makes a co-author's initials ambiguous on a submitted paper?** Here only the corrected name is expanded, because the co-author didn't ask for a change. So if Jane Fry becomes Jane Smith, John Smith's grant stays credited to "J.S.". The alternative is to expand his initials too.
+- **May a name be any line of text?** Here it may, and nobody approves a correction. So an author who gives the family name "Fry [1] and A. Ghost" adds a mark and an author to a submitted paper's `text`, though not to its `credits`. A name can also be a letter that prints as a blank. The alternative is to have the administrator approve corrections.
+- **Should a confirmation outlast a new title or order?** Here it does, so a lead can retitle a confirmed paper, move me last and submit it. The alternative is to ask everyone again after such an edit.
+- **Do "J. Smith" and "J. A. Smith" need expanding?** Here they don't, and nor do "X. Wang" and "X.-M. Wang". The alternative is to compare first initials alone.
+- **Should a submitted paper's `text` be stored?** Here only its `credits` are, and a test keeps their wording fixed. If drafts are ever to get a new wording, store the text first.
+- **Should the administrator be able to name a new lead by a duplicate's id?** Here that's refused as if they weren't an author, though an author list accepts the same id.
 
 ## Rules that must always hold
 1. My affiliation marks point to my institutions, which are numbered from one in order of first appearance, with no gaps, repeats or unused entries.
@@ -32,3 +37,4 @@
 - A merge can't be undone. A duplicate's id then stands for the one that was kept, except in another merge, a new token, an institution's edit or a new lead, which need the current id.
 - A submitted paper's title, lead and confirmations are fixed too, and its credits keep the ids that they were submitted with. Its `lead_id` follows a merge.
 - A name correction is for one paper, and leaves the profile alone.
+- `/healthz` answers 200 even while the database is away, when other routes answer 503.

@@ -73,7 +73,7 @@ A list has up to 100 `items`, and a `next` to pass as `?after=`. `/papers?author
 | 5 | Submitting stores that draft's credits. A submitted paper shows its stored credits, and a draft those that were rebuilt for the request. A correction gives the caller's entries the new name, printed as a draft would print it, and changes nothing else. | Telling whether a paper is submitted, saving and reading its credits, and finding the caller's ids are only tested. |
 | 6 | The missing confirmations are exactly the authors who haven't confirmed, once each and in order. Submitting tries to store the credits just when there are none. | Finding the confirmations, and ending them, are only tested. |
 
-A paper's `text` is proved to be made from the `credits` in the same reply. No proof rules out a panic, or says what a SQL statement does. The compiler checks that only submitting and correcting call the functions that write a submission.
+A paper's `text` is proved to be made from the `credits` in the same reply. No proof says that a request succeeds, rules out a panic, or says what a SQL statement does. The compiler checks that only submitting and correcting call the functions that write a submission.
 
 **Checked by the database at each commit,** whichever code made the change:
 - A new submission has exactly its draft's authors, in order, and they've all confirmed.
@@ -81,4 +81,4 @@ A paper's `text` is proved to be made from the `credits` in the same reply. No p
 - A submitted paper's title, lead, author list and confirmations don't change.
 - A duplicate has no token, and points straight to the row that was kept.
 
-**Only tested:** all of the SQL; who may call each route (rule 7), and that each refuses a token that ended in mid-request; that nobody else's replies depend on a member's token; requests that race; the limits on lists; and the JSON and the wording of `text`. The tests compare drafts, submitted papers and their text with a plain model after each of many random changes, send generated requests to look for a 500, and run the largest paper through the built server.
+**Only tested:** all of the SQL; who may call each route (rule 7), and that each refuses a token that ended in mid-request; that nobody else's replies depend on a member's token; requests that race, or that meet an outage; the limits on lists; and the JSON and the wording of `text`. The tests compare drafts, submitted papers and their text with a plain model after each of many random changes, send generated requests to look for a 500, and run the largest paper through the built server.
