@@ -1,23 +1,15 @@
 # Notes
 
 ## Open questions
-- **Does the lead choose the whole order, or only its head?** SPEC.md says "who goes first". Here the lead gives the whole order, and a change of name moves nobody. An alphabetical tail would contradict "the earlier of their positions" whenever a merge changes a family name.
-- **May a paper be submitted with confirmations missing?** Here it may not. The lead can take a silent author off the list.
-- **What if both halves of a duplicate are on a submitted paper?** "Appears once" and "keep their credits" disagree. Here the paper keeps both entries, and the merged person's name correction changes both.
-- **What if a correction makes a co-author's initials ambiguous on a submitted paper?** Here only the corrected name is expanded, because the co-author didn't ask for a change. So if Jane Fry becomes Jane Smith, John Smith's grant stays credited to "J.S.". The alternative is to expand his initials too.
 - **May a name be any line of text?** Here it may, and nobody approves a correction. So an author who gives the family name "Fry [1] and A. Ghost" adds a mark and an author to a submitted paper's `text`, though not to its `credits`. A name can also be a letter that prints as a blank. The alternative is to have the administrator approve corrections.
-- **Should a confirmation outlast a new title or order?** Here it does, so a lead can retitle a confirmed paper, move me last and submit it. The alternative is to ask everyone again after such an edit.
-- **Do "J. Smith" and "J. A. Smith" need expanding?** Here they don't, and nor do "X. Wang" and "X.-M. Wang". The alternative is to compare first initials alone.
-- **Should a submitted paper's `text` be stored?** Here only its `credits` are, and a test keeps their wording fixed. If drafts are ever to get a new wording, store the text first.
-- **Should the administrator be able to name a new lead by a duplicate's id?** Here that's refused as if they weren't an author, though an author list accepts the same id.
 
 ## Rules that must always hold
 1. My affiliation marks point to my institutions, which are numbered from one in order of first appearance, with no gaps, repeats or unused entries.
 2. After my duplicate is merged I appear once on each draft, in the earlier of my positions, and nobody else is lost or reordered.
 3. No reader of a draft can mistake my initials for a co-author's.
 4. Each of my grants is credited to me, and nobody else's is.
-5. A submitted paper's credits never change, except for my own name when I ask.
-6. No paper is submitted with my name on it until I've confirmed it.
+5. A submitted paper's credits and text never change, except for my own name when I ask.
+6. No paper is submitted with my name on it until I've confirmed it. Once the lead has changed the title or put someone new ahead of me, it isn't submitted until I've confirmed again.
 7. Only I or the administrator edit my profile, only the lead orders or submits a paper, and only the administrator merges.
 
 ## Other rules
@@ -25,16 +17,21 @@
 - The administrator is a token and not a person, so can't be an author. They can issue any member's token, which ends that member's last one. A request that's still arriving or waiting with an ended token is refused, though a transaction that has already begun may commit.
 - A name, an address or an award number is one line of up to 200 characters, and a title of up to 1,000, with no space at either end. A given name may be empty.
 - An author list prints "J. Smith", or "Jane Smith" if that's ambiguous. A funding credit tries "J.S." first, and ends with "Jane Smith (author 3)" for namesakes.
-- Case, typeface, spaces, punctuation and invisible characters don't tell two printed names apart, so even "Y. Zhou" and "Y. Z. Hou" are spelled out. Nor does the dot on a Turkish i, or a Greek or Cyrillic letter whose capital looks like another alphabet's. Accents and middle initials do.
+- Case, typeface, spaces, punctuation and invisible characters don't tell two printed names apart, so even "Y. Zhou" and "Y. Z. Hou" are spelled out. Nor does the dot on a Turkish i, or a Greek or Cyrillic letter whose capital looks like another alphabet's. Accents and middle initials do, so "J. Smith" and "J. A. Smith" aren't expanded.
 - A script without capitals isn't abbreviated.
 - An author's marks are in the order of their own affiliations, so they may read [2,1]. An author may have none.
 - A draft credits all of each author's current affiliations and grants.
 - A funder is an institution, and is merged as one. Two grants are the same if their funders are, and their award numbers match exactly.
 - Something that's sent twice in a list counts once, in its earlier place, even if one of the two has a merged duplicate's id.
+- The lead gives the whole order, and a change of name moves nobody.
 - The lead has to be an author, needn't go first, and confirms like anyone else.
-- A confirmation outlasts edits to the draft. It ends if its author withdraws it or is taken off the list.
+- No paper is submitted with a confirmation missing. The lead can take a silent author off the list.
+- A title that differs in any way from the current one ends every confirmation of that draft.
+- A new author list ends my confirmation if it leaves me out, or has anyone ahead of me who wasn't ahead of me as the draft showed just before.
+- Undoing an edit doesn't bring a confirmation back. Nothing else ends one, unless its author withdraws it.
 - A merged person has the kept person's name and token, and their affiliations and grants followed by the duplicate's. They lead what either led, and have confirmed what either confirmed. A merge that would overfill a profile is refused.
-- A merge can't be undone. A duplicate's id then stands for the one that was kept, except in another merge, a new token, an institution's edit or a new lead, which need the current id.
+- A merge can't be undone. A duplicate's id then stands for the one that was kept, except in another merge, a new token or an institution's edit, which need the current id.
 - A submitted paper's title, lead and confirmations are fixed too, and its credits keep the ids that they were submitted with. Its `lead_id` follows a merge.
-- A name correction is for one paper, and leaves the profile alone.
+- A submitted paper keeps both halves of a duplicate, and the merged person's name correction changes both.
+- A name correction is for one paper, and leaves the profile alone. It never changes how a co-author is printed, so if Jane Fry becomes Jane Smith, John Smith's grant stays credited to "J.S.".
 - `/healthz` answers 200 even while the database is away, when other routes answer 503.
