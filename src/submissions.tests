@@ -151,3 +151,36 @@ test "corrections that are made at once are all kept" {
     expect statuses == [204, 204, 204] and byline(paper) == "New0, New1 and New2"
   })
 }
+
+test "a name can't add an author or a mark to a paper, or print as a blank" {
+  with_server(() => {
+    (john, jane) = (add_member("John", "Smith"), add_member("Jane", "Fry"))
+    john.set_affiliations([add_institution("JPL")])
+    (paper, draft) = (submitted_paper([john, jane]), start_paper([john, jane]))
+    before = (admin().get(paper).body, admin().get("/people").body)
+
+    forgeries: List<(Str, Str, Str)> = [
+      ("Jane", "Fry [1] and A. Ghost", "family"),
+      ("Jane", "Fry, A. Ghost", "family"),
+      ("Jane", "Fry and Ghost", "family"),
+      ("Jane", "Fry［1］", "family"),
+      ("Jane", "\u{3164}", "family"),
+      ("Ann and", "Fry", "given"),
+    ]
+    for (given, family, field) in forgeries {
+      body = scenes.name_json(given, family)
+      replies = [
+        jane.client.put("{paper}/own-name", body),
+        jane.client.put("/people/{jane.id}/name", body),
+        admin().put("/people/{jane.id}/name", body),
+        admin().post("/people", body),
+      ]
+      for path in [paper, draft] { expect byline(path) == "J. Smith [1] and J. Fry" }
+      for reply in replies {
+        expect reply.status() == 400 and reply.text_at("field") == field
+      }
+    }
+
+    expect (admin().get(paper).body, admin().get("/people").body) == before
+  })
+}
