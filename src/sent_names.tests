@@ -1,0 +1,103 @@
+import keys
+import random
+import unicode
+import server/scenarios { Reply }
+import ./scenes { Colleague, add_member, admin, name_json, start_paper, with_server }
+
+with scenarios
+with Keys, keys.KeyChecks = scenes.test_keys()
+
+// ## Every route
+
+// What a reader sees, and some ways to type it.
+const spellings: List<(Text, List<Text>)> = [
+  ("and", ["and", "ａｎｄ", "𝐚𝐧𝐝", "a\u{200b}nd", "an\u{3164}d"]),
+  ("And", ["And", "Ａｎｄ"]),
+  ("s", ["s", "ｓ"]),
+  ("7", ["7", "𝟕"]),
+  (" ", [" ", "\u{a0}", "\u{1680}", "\u{2009}", "\u{3000}"]),
+  ("", ["\u{ad}", "\u{200d}", "\u{115f}", "\u{3164}", "\u{fe0f}"]),
+  ("-", ["-", "－"]),
+  ("(", ["(", "（"]),
+  ("´", ["´"]),
+  ("[", ["[", "［"]),
+  ("]", ["]", "］"]),
+  (",", [",", "，", "﹐"]),
+]
+
+data Part { typed: Text = "", seen: Text = "" }
+
+fn any_part(edit rng: random.Rng) -> Part {
+  var part = Part {}
+  for _ in 0..=rng.below(4) {
+    (seen, ways) = spellings[rng.below(spellings.size)]
+    part.seen += seen
+    part.typed += ways[rng.below(ways.size)]
+  }
+
+  Part { typed: unicode.trim(part.typed), seen: part.seen }
+}
+
+// Whether a reader of an author list would find a mark or the end of an entry in it.
+fn Part.breaks_entry(self) -> Bool {
+  entry = "J. {@seen} Fry"
+  [" and ", ",", "[", "]"].any(sign => entry.contains(sign))
+}
+
+fn Part.names_someone(self) -> Bool { @seen.bytes.any(byte => byte.is_letter() or byte.is_digit()) }
+
+// Sends it about the member's own profile or paper, as the administrator if a member may not.
+fn send_name(member: Colleague, paper: Str, route: (Text, Text), name: Str) -> Reply {
+  (method, pattern) = route
+  path = pattern.replace("/papers/:id", paper).replace(":id", "{member.id}")
+  reply = member.client.call(method, path, name)
+  if reply.status() == 403 { admin().call(method, path, name) } else { reply }
+}
+
+fn reads_a_name(route: (Text, Text)) -> Bool {
+  bo = add_member("Bo", "Kim")
+  send_name(bo, start_paper([bo]), route, name_json("Bo", "")).contains(`"field":"family"`)
+}
+
+fn shown_names(paper: Str) -> Text { admin().get("/people").body + admin().get(paper).body }
+
+type Seed = u64 where it < 8
+
+// This finds each route that reads a name by itself, including any that's added later.
+test "every route takes just the names that read as one person's" (seed: Seed) {
+  set_time_limit(120s)
+  with_server(() => {
+    routes = scenarios.served_routes().filter(route => reads_a_name(route))
+    expect routes.size >= 3
+
+    ann = add_member("Ann", "Lee")
+    paper = start_paper([ann])
+    expect ann.confirm(paper) == 204 and ann.submit(paper) == 204
+
+    var rng = random.new(seed)
+    for route in routes {
+      for _ in 0..30 {
+        part = any_part(edit rng)
+        tries = [
+          ("given", name_json(part.typed, "Fry"), part.breaks_entry()),
+          (
+            "family",
+            name_json("Jane", part.typed),
+            part.breaks_entry() or not part.names_someone(),
+          ),
+        ]
+        for (field, name, is_false) in tries {
+          before = shown_names(paper)
+          reply = send_name(ann, paper, route, name)
+          if is_false {
+            expect reply.status() == 400 and reply.text_at("field") == field
+            expect shown_names(paper) == before
+          } else {
+            expect reply.status() == if route.0 == "POST" { 201 } else { 204 }
+            expect shown_names(paper).contains(name)
+          }
+        }
+      }
+    }
+  })
+}
