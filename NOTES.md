@@ -1,7 +1,7 @@
 # Notes
 
 ## Open questions
-- **May a name be any line of text?** Here it may, and nobody approves a correction. So an author who gives the family name "Fry [1] and A. Ghost" adds a mark and an author to a submitted paper's `text`, though not to its `credits`. A name can also be a letter that prints as a blank. The alternative is to have the administrator approve corrections.
+- **Should a blank filler count as a space too?** Here U+3164 is skipped as invisible, so "Fry", "and" and "Ghost" joined by it are one word, and accepted. Some fonts print it as a gap.
 
 ## Rules that must always hold
 1. My affiliation marks point to my institutions, which are numbered from one in order of first appearance, with no gaps, repeats or unused entries.
@@ -11,11 +11,12 @@
 5. A submitted paper's credits and text never change, except for my own name when I ask.
 6. No paper is submitted with my name on it until I've confirmed it. Once the lead has changed the title or put someone new ahead of me, it isn't submitted until I've confirmed again.
 7. Only I or the administrator edit my profile, only the lead orders or submits a paper, and only the administrator merges.
+8. No route takes a name that breaks README.md's rule for names.
 
 ## Other rules
 - Everyone who is signed in sees every profile and paper. Nothing is ever deleted but a confirmation or an entry in a list.
 - The administrator is a token and not a person, so can't be an author. They can issue any member's token, which ends that member's last one. A request that's still arriving or waiting with an ended token is refused, though a transaction that has already begun may commit.
-- A name, an address or an award number is one line of up to 200 characters, and a title of up to 1,000, with no space at either end. A given name may be empty.
+- A name, an address or an award number is one line of up to 200 characters, and a title of up to 1,000, with no space at either end. A given name may be empty. A family name made only of symbols, such as "Ⓕ", is refused even if they stand for letters.
 - An author list prints "J. Smith", or "Jane Smith" if that's ambiguous. A funding credit tries "J.S." first, and ends with "Jane Smith (author 3)" for namesakes.
 - Case, typeface, spaces, punctuation and invisible characters don't tell two printed names apart, so even "Y. Zhou" and "Y. Z. Hou" are spelled out. Nor does the dot on a Turkish i, or a Greek or Cyrillic letter whose capital looks like another alphabet's. Accents and middle initials do, so "J. Smith" and "J. A. Smith" aren't expanded.
 - A script without capitals isn't abbreviated.

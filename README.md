@@ -60,6 +60,17 @@ The last reply has the paper's `title`, `lead_id` and `status`, its `credits` as
 
 A list has up to 100 `items`, and a `next` to pass as `?after=`. `/papers?author=ID` lists someone's papers, and `/papers?awaiting=ID` those that they've yet to confirm. In `credits`, a grant's `holders` are positions in the author list, counted from one. A write may have an `Idempotency-Key` header, which makes it safe to send again.
 
+## Names
+
+Wherever a person's name is sent, it gets 400, with `field` naming the part, if:
+- the given or family name has a square bracket or a comma;
+- either has the word "and" in small letters, with a space or an end of that part on each side; or
+- the family name has no visible letter or digit.
+
+These checks skip invisible characters, take any kind of space for a space, and count wide or styled forms such as "［" as the plain ones (by Unicode's NFKC). An accepted name is stored as sent. A name that's already stored stays, even if it would now be refused.
+
+That's the whole rule, and it can't tell every false name from a true one: "Fry & A. Ghost" passes, as does an "and" with a Cyrillic "а". Nobody approves a name or a correction, and institutions and award numbers are printed as typed.
+
 ## What's checked
 
 **Proved,** whatever rows the database returns. The numbers are those of the rules in NOTES.md.
@@ -81,4 +92,4 @@ A paper's `text` is proved to be made from the `credits` in the same reply. No p
 - A submitted paper's title, lead, author list and confirmations don't change.
 - A duplicate has no token, and points straight to the row that was kept.
 
-**Only tested:** all of the SQL; who may call each route (rule 7), and that each refuses a token that ended in mid-request; that nobody else's replies depend on a member's token; requests that race, or that meet an outage; the limits on lists; and the JSON and the wording of `text`. The tests compare drafts, submitted papers and their text with a plain model after each of many random changes, send generated requests to look for a 500, and run the largest paper through the built server.
+**Only tested:** all of the SQL; who may call each route (rule 7), and that each refuses a token that ended in mid-request; which names each route takes (rule 8); that nobody else's replies depend on a member's token; requests that race, or that meet an outage; the limits on lists; and the JSON and the wording of `text`. The tests compare drafts, submitted papers and their text with a plain model after each of many random changes, send generated requests to look for a 500, and run the largest paper through the built server.

@@ -165,3 +165,28 @@ test "a submission that an earlier release stored reads as it did then" {
     }
   })
 }
+
+test "a stored name that would now be refused stays, and its person and papers go on working" {
+  with_server(() => {
+    (john, ann) = (add_member("John", "Smith"), add_member("Ann", "Lee"))
+    expect send("update person set family = 'Smith, III' where id = 1") == 1
+    (submitted, draft) = (start_paper([john]), start_paper([john]))
+    expect john.confirm(submitted) == 204 and john.submit(submitted) == 204
+
+    name = scenes.name_json("John", "Smith, III")
+    for paper in [submitted, draft] { expect scenes.byline(paper) == "J. Smith, III" }
+    expect admin().get("/people").json_at("items.0.name") == name
+
+    john.set_affiliations([add_institution("JPL")])
+    expect john.confirm(draft) == 204 and john.submit(draft) == 204
+    for path in ["/people/1/name", "{submitted}/own-name"] {
+      expect john.client.put(path, name).status() == 400
+    }
+
+    joint = start_paper([john, ann])
+    expect scenes.merge("people", add_member("J.", "Smith").id, john.id).status() == 204
+    expect john.confirm(joint) == 204 and ann.confirm(joint) == 204 and john.submit(joint) == 204
+    expect ann.client.put("{joint}/own-name", scenes.name_json("Ann", "Li")).status() == 204
+    expect scenes.byline(joint) == "J. Smith, III [1] and A. Li"
+  })
+}

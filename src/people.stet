@@ -8,7 +8,8 @@ import server/owned
 import server/row
 import server/verbs { Verbs }
 import ./access { Administrator, Insider, ProfileEditor }
-import ./team { Name, Person, PersonId }
+import ./sent_names { SentName }
+import ./team { Person, PersonId }
 
 pub fn add_routes(edit router: http.Router<access.Bearer>) {
   router.read("GET /people", list)
@@ -25,14 +26,14 @@ fn list(_: Insider, paging: owned.Wanted<100>) -> Page<Person> {
 
 data Added is Json, Row { id: PersonId }
 
-fn add(admin: Administrator, edit tx: Tx, name: Name) -> Created<Added> {
+fn add(admin: Administrator, edit tx: Tx, name: SentName) -> Created<Added> {
   Created(row.required(tx.execute_one<Added>("""
     insert into {access.people_to_manage(admin)} (given, family)
     values ({name.given}, {name.family}) returning *
     """)))
 }
 
-fn rename(editor: ProfileEditor, edit tx: Tx, name: Name) {
+fn rename(editor: ProfileEditor, edit tx: Tx, name: SentName) {
   tx.must_change(
     "update {access.person_to_edit(editor)} set given = {name.given}, family = {name.family}"
   )

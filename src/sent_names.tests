@@ -7,6 +7,39 @@ import ./scenes { Colleague, add_member, admin, name_json, start_paper, with_ser
 with scenarios
 with Keys, keys.KeyChecks = scenes.test_keys()
 
+test "true names are accepted, and stored as they were sent" {
+  with_server(() => {
+    names: List<(Str, Str)> = [
+      ("Metin", "And"),
+      ("Sandra", "Anderson"),
+      ("John", "Smith Jr."),
+      ("William (Bill)", "Ng"),
+      ("", "王"),
+      ("Ｊｕｎ", "Sa\u{200b}to"),
+    ]
+    for (given, family) in names {
+      expect add_member(given, family).profile().name == Name { given, family }
+    }
+  })
+}
+
+expect Given.of(each("and", "and Ann", "Ann and")) is none
+
+expect Family.of(each("and", "Fry\u{2800}and\u{2800}Ghost", "Fry a\u{fff9}nd Ghost", "\u{13441}"))
+  is none
+
+expect Family.of(each("Fry-and-Ghost", "Fry AND Ghost", "and´s", "and\u{323}")) is not none
+
+test "no space or invisible character hides an \"and\", or passes for a family name" {
+  for code in 0..=0x10ffff {
+    char = Char.of(u32(code)) else continue
+    if char.is_space() { expect Family.of("Fry{char}and{char}Ghost") is none }
+    if unicode.is_default_ignorable(char) {
+      expect Family.of("Fry {char}a{char}nd{char} Ghost") is none and Family.of("{char}-") is none
+    }
+  }
+}
+
 // ## Every route
 
 // What a reader sees, and some ways to type it.

@@ -8,7 +8,8 @@ import ./access { Author, Lead }
 import ./confirmations
 import ./credits { Credits }
 import ./papers
-import ./team { Name, PaperId }
+import ./sent_names { SentName }
+import ./team { PaperId }
 
 pub fn add_routes(edit router: http.Router<access.Bearer>) {
   router.with(papers.whole_credits, group => {
@@ -51,11 +52,11 @@ fn store(lead: Lead, edit tx: Tx, final: Credits) {
     """)
 }
 
-fn correct_name(author: Author, edit tx: Tx, name: Name) {
+fn correct_name(author: Author, edit tx: Tx, sent: SentName) {
   claim before store_correction(by, _, stored) {
     by.paper == author.paper
       and last papers.submitted_credits(_, author.paper) returned some(submitted)
-      and credits.only_renames(submitted, stored, author.ids, name)
+      and credits.only_renames(submitted, stored, author.ids, sent.name())
   }
 
   claim store_correction called or not papers.submitted_credits returned some(_)
@@ -63,7 +64,7 @@ fn correct_name(author: Author, edit tx: Tx, name: Name) {
 
   current = papers.submitted_credits(edit tx, author.paper)
     else fail error.conflict("A draft takes your name from your profile.", code: "not_submitted")
-  store_correction(author, edit tx, current.with_corrected_name(author.ids, name))
+  store_correction(author, edit tx, current.with_corrected_name(author.ids, sent.name()))
 }
 
 fn store_correction(author: Author, edit tx: Tx, corrected: Credits) {

@@ -7,7 +7,8 @@ pub type PersonId = distinct Int
 pub PersonId is Json
 pub PersonId is Row
 
-// Someone who has a single name leaves `given` empty.
+// Someone who has a single name leaves `given` empty. A request gives a SentName, which is
+// stricter.
 pub data Name is Json, Row { given: Line, family: FilledLine }
 
 pub data Person is Json, Row { id: PersonId, name: Name }
