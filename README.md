@@ -90,6 +90,7 @@ A paper's `text` is proved to be made from the `credits` in the same reply. No p
 - A new submission has exactly its draft's authors, in order, and they've all confirmed.
 - A submission isn't deleted. An update of it can change only one person's name and its printed forms. The database doesn't know who asked.
 - A submitted paper's title, lead, author list and confirmations don't change.
+- A draft whose title changes is left with no confirmations.
 - A duplicate has no token, and points straight to the row that was kept.
 
 **Only tested:** all of the SQL; who may call each route (rule 7), and that each refuses a token that ended in mid-request; which names each route takes (rule 8); that nobody else's replies depend on a member's token; requests that race, or that meet an outage; the limits on lists; and the JSON and the wording of `text`. The tests compare drafts, submitted papers and their text with a plain model after each of many random changes, send generated requests to look for a 500, and run the largest paper through the built server.

@@ -259,11 +259,11 @@ pub fn own_confirmations(author: Author, edit tx: Tx) -> sql.Writable<Confirmati
 }
 
 // A lead isn't given these rows, since they could then confirm for others.
-pub fn drop_unlisted_confirmations(lead: Lead, edit tx: Tx, listed: [PersonId]) {
+pub fn end_confirmations(lead: Lead, edit tx: Tx, keeping: [PersonId]) {
   tx.execute("""
     delete from {Confirmations.rows()}
     where paper_id = {lead.paper}
-      and person_id not in (select person.id from {people()} where person.current_id = any({listed}))
+      and person_id not in (select person.id from {people()} where person.current_id = any({keeping}))
     """)
 }
 

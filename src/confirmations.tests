@@ -1,7 +1,7 @@
 import keys
 import tasks
 import server/scenarios
-import ./scenes { add_member, admin, merge, start_paper, unconfirmed, with_server }
+import ./scenes { add_member, admin, confirmed_paper, merge, start_paper, unconfirmed, with_server }
 
 with scenarios
 with Keys, keys.KeyChecks = scenes.test_keys()
@@ -77,5 +77,37 @@ test "members find their papers, and those that wait for them" {
       found = ann.client.get("/papers?awaiting={id}")
       expect found.int_at("items.size") == 1 and "/papers/{found.int_at("items.0.id")}" == waiting
     }
+  })
+}
+
+test "a new title ends every confirmation of that draft, and undoing it brings none back" {
+  with_server(() => {
+    (ann, bo) = (add_member("Ann", "Lee"), add_member("Bo", "Kim"))
+    (paper, other) = (start_paper([ann, bo]), confirmed_paper([ann, bo]))
+    expect ann.set_title(paper, "Ice loss") == 204
+    expect ann.confirm(paper) == 204 and bo.confirm(paper) == 204
+    expect ann.set_title(paper, "Ice loss") == 204 and ann.set_title(paper, "") == 400
+    expect bo.set_title(paper, "Mine") == 403 and unconfirmed(paper) == []
+
+    for title in ["Ice Loss", "Ice loss"] {
+      expect ann.set_title(paper, title) == 204
+      expect unconfirmed(paper) == [ann.id, bo.id] and unconfirmed(other) == []
+      refusal = ann.client.post("{paper}/submission", "")
+      expect refusal.status() == 409 and refusal.text_at("code") == "unconfirmed"
+      expect bo.client.get("/papers?awaiting={bo.id}").text_at("items.0.title") == title
+    }
+
+    expect ann.confirm(paper) == 204 and bo.confirm(paper) == 204 and ann.submit(paper) == 204
+  })
+}
+
+test "a confirmation's old idempotency key doesn't confirm a new title" {
+  with_server(() => {
+    ann = add_member("Ann", "Lee")
+    (paper, client) = (start_paper([ann]), ann.client.with_header("idempotency-key", "k"))
+    expect client.put("{paper}/confirmation", "").status() == 204
+    expect ann.set_title(paper, "Gravity\u{200b}") == 204
+    expect client.put("{paper}/confirmation", "").status() == 204
+    expect unconfirmed(paper) == [ann.id]
   })
 }

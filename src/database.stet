@@ -206,5 +206,13 @@ pub Migrations is db.Schema {
             where authorship.paper_id = new.paper_id group by person.current_id) listed)
         """,
     ),
+    db_rules.on_update(
+      "new_title_is_unconfirmed",
+      "paper",
+      """
+        new.title = old.title
+          or not exists (select 1 from confirmation where confirmation.paper_id = new.id)
+        """,
+    ),
   ]
 }

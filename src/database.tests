@@ -73,6 +73,7 @@ test "a submitted paper's title, lead, authors and confirmations are fixed, and 
   with_two_papers(() => {
     for (rule, statement) in edits_of(1) { expect_refused(rule, statement) }
     for (_, statement) in edits_of(2) { expect send(statement) == 1 }
+    expect_refused("submitted_paper_is_fixed", "update paper set title = 'Ice' where id = 1")
 
     expect_refused(
       "authorship_is_never_updated",
@@ -88,7 +89,6 @@ test "a submitted paper's title, lead, authors and confirmations are fixed, and 
 // Each has the rule that refuses it once the paper is submitted.
 fn edits_of(paper: Int) -> List<(Text, sql.Statement)> {
   [
-    ("submitted_paper_is_fixed", "update paper set title = 'Ice' where id = {paper}"),
     ("submitted_paper_is_fixed", "update paper set lead_id = 2 where id = {paper}"),
     ("gains_no_author", "insert into authorship values ({paper}, 2, 3)"),
     ("loses_no_author", "delete from authorship where paper_id = {paper} and person_id = 1"),
@@ -98,6 +98,17 @@ fn edits_of(paper: Int) -> List<(Text, sql.Statement)> {
       "delete from confirmation where paper_id = {paper} and person_id = 1",
     ),
   ]
+}
+
+test "a draft's title changes only once it has no confirmations" {
+  with_two_papers(() => {
+    for id in [1, 2] {
+      expect_refused("new_title_is_unconfirmed", "update paper set title = 'Ice' where id = 2")
+      expect send("delete from confirmation where paper_id = 2 and person_id = {id}") == 1
+    }
+
+    expect send("update paper set title = 'Ice' where id = 2") == 1
+  })
 }
 
 const submit_second: Sql =

@@ -4,6 +4,7 @@ import json { Json }
 import sql { Row }
 import server/db { Tx }
 import server/http { Created }
+import server/row
 import server/verbs { Verbs }
 import ./access { Administrator, Lead, Member }
 import ./appearances { first_appearances }
@@ -30,6 +31,9 @@ fn start(member: Member, edit tx: Tx, new: NewTitle) -> Created<Added> {
 
 fn set_title(lead: Lead, edit tx: Tx, new: NewTitle) {
   draft = access.paper_to_edit(lead, edit tx)
+  if row.required(tx.one<Text>("select title from {draft}")) == new.title { return }
+
+  access.end_confirmations(lead, edit tx, keeping: [])
   tx.must_change("update {draft} set title = {new.title}")
 }
 
@@ -60,7 +64,7 @@ fn set_authors(lead: Lead, edit tx: Tx, new: NewAuthors) {
     Authorship { paper_id: lead.paper, position, person_id: ids[position] }
   }))
 
-  access.drop_unlisted_confirmations(lead, edit tx, ids)
+  access.end_confirmations(lead, edit tx, keeping: ids)
 }
 
 data NewLead is Json { person_id: PersonId }

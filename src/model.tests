@@ -17,6 +17,7 @@ const given_names: List<Text> = ["Jane", "John", "J.", "Ann", ""]
 const family_names: List<Text> = ["Smith", "SMITH", "Sato", "Lee"]
 const institution_names: List<Text> = ["JPL", "GFZ", "NASA"]
 const addresses: List<Text> = ["", "Potsdam"]
+const titles: List<Text> = ["Gravity", "gravity", "Ice"]
 const awards: List<Text> = ["A", "a", "B"]
 
 data ModelGrant { funder: Int, award: Text }
@@ -196,9 +197,11 @@ fn Model.set_authors(edit self, at: Size) {
 }
 
 fn ModelPaper.set_title(edit self, who: Colleague, title: Str) {
-  status = who.client.put("{@path}/title", json.object().put("title", title).finish()).status()
+  status = who.set_title(@path, title)
   expect status == if who.id == @lead { @unless_submitted(204) } else { 403 }
-  if status == 204 { @title = title }
+  if status != 204 or title == @title { return }
+  @title = title
+  @confirmed.clear()
 }
 
 fn ModelPaper.set_lead(edit self, id: Int) {
@@ -274,7 +277,10 @@ fn Model.step(edit self) {
     8 | 9 => @set_affiliations(id)
     10 | 11 => @set_grants(id)
     12 | 13 => @set_authors(at)
-    14 => @papers[at].set_title(who, "Title {@rng.below(100)}")
+    14 => {
+      title = one_of(edit @rng, titles)
+      @papers[at].set_title(who, title)
+    }
     15 => {
       sent = @any_id_of_person(id)
       @papers[at].set_lead(sent)

@@ -3,7 +3,8 @@ import keys
 import tasks
 import server/scenarios
 import ./scenes {
-  add_institution, add_member, admin, byline, merge, start_paper, unconfirmed, with_server,
+  add_institution, add_member, admin, byline, confirmed_paper, merge, start_paper, unconfirmed,
+  with_server,
 }
 
 with scenarios
@@ -51,5 +52,14 @@ test "a confirmation that races its author's removal doesn't count once they're 
     expect statuses is [204, 204 | 403]
     ann.set_authors(paper, [ann, bo])
     expect unconfirmed(paper) == [ann.id, bo.id]
+  })
+}
+
+test "a new title that races a submission either stops it or is refused" {
+  with_server(() => {
+    ann = add_member("Ann", "Lee")
+    paper = confirmed_paper([ann, add_member("Bo", "Kim")])
+    statuses = at_once(at => if at == 0 { ann.submit(paper) } else { ann.set_title(paper, "Ice") })
+    expect statuses.sorted() == [204, 409]
   })
 }

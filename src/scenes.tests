@@ -78,6 +78,10 @@ pub fn Colleague.set_authors(self, paper: Str, authors: [Colleague]) {
   expect @client.put("{paper}/authors", body).status() == 204
 }
 
+pub fn Colleague.set_title(self, paper: Str, title: Str) -> Int {
+  @client.put("{paper}/title", json.object().put("title", title).finish()).status()
+}
+
 // Returns the path of a new draft, which the first author leads.
 pub fn start_paper(authors: [Colleague]) -> Text {
   id = authors[0].client.post("/papers", `{"title":"Gravity"}`).int_at("id")
@@ -93,6 +97,12 @@ pub fn byline(paper: Str) -> Text { wording_of(paper).authors }
 
 pub fn Colleague.confirm(self, paper: Str) -> Int {
   @client.put("{paper}/confirmation", "").status()
+}
+
+pub fn confirmed_paper(authors: [Colleague]) -> Text {
+  paper = start_paper(authors)
+  for author in authors { expect author.confirm(paper) == 204 }
+  paper
 }
 
 pub fn Colleague.withdraw(self, paper: Str) -> Int {

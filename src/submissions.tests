@@ -3,18 +3,12 @@ import tasks
 import server/scenarios { kill, start }
 import server/test_db
 import ./scenes {
-  Colleague, add_institution, add_member, admin, byline, merge, start_paper, unconfirmed,
-  with_server,
+  Colleague, add_institution, add_member, admin, byline, confirmed_paper, merge, start_paper,
+  unconfirmed, with_server,
 }
 
 with scenarios
 with Keys, keys.KeyChecks = scenes.test_keys()
-
-fn confirmed_paper(authors: [Colleague]) -> Text {
-  paper = start_paper(authors)
-  for author in authors { expect author.confirm(paper) == 204 }
-  paper
-}
 
 fn submitted_paper(authors: [Colleague]) -> Text {
   paper = confirmed_paper(authors)
