@@ -82,9 +82,9 @@ That's the whole rule, and it can't tell every false name from a true one: "Fry 
 | 3 | A draft spells a name out just when its short form fits a co-author, so two entries look alike only if the full names do. A funding credit has the first form that fits only that author, or else their position. | Making a name's three forms, and deciding which spellings look alike, are only tested. |
 | 4 | Each funder's award is credited once on a draft, to all who hold it and to nobody else. They're named once each, in the author list's order. | Following a funder's merge is only tested. |
 | 5 | Submitting stores that draft's credits. A submitted paper shows its stored credits, and a draft those that were rebuilt for the request. A correction gives the caller's entries the new name, printed as a draft would print it, and changes nothing else. | Telling whether a paper is submitted, saving and reading its credits, and finding the caller's ids are only tested. |
-| 6 | The missing confirmations are exactly the authors who haven't confirmed, once each and in order. Submitting tries to store the credits just when there are none. | Finding the confirmations, and ending them, are only tested. |
+| 6 | The missing confirmations are exactly the authors who haven't confirmed, once each and in order. Submitting tries to store the credits just when there are none. A new author list asks to end every confirmation but those of the authors who are on both lists with nobody new ahead of them, and none of those has moved down. | Finding and deleting confirmations, reading the previous list, and telling whether a title is new are only tested. |
 
-A paper's `text` is proved to be made from the `credits` in the same reply. No proof says that a request succeeds, rules out a panic, or says what a SQL statement does. The compiler checks that only submitting and correcting call the functions that write a submission.
+A paper's `text` is proved to be made from the `credits` in the same reply. No proof says that a request succeeds, rules out a panic, or says what a SQL statement does. The compiler checks that only submitting and correcting call the functions that write a submission, and that an author list is only written where it's compared with the previous one.
 
 **Checked by the database at each commit,** whichever code made the change:
 - A new submission has exactly its draft's authors, in order, and they've all confirmed.

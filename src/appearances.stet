@@ -46,7 +46,7 @@ spec fn follow_order_of<T: Exact>(firsts: [T], items: [T]) -> Bool {
   }
 }
 
-spec fn position_in<T: Exact>(items: [T], item: T) -> Int { items.find(item) else items.size }
+pub spec fn position_in<T: Exact>(items: [T], item: T) -> Int { items.find(item) else items.size }
 
 expect first_appearances([3, 1, 3, 2, 1]) == [3, 1, 2]
 expect first_appearances(List<Int>()) == []

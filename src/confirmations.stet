@@ -1,8 +1,9 @@
-// Each author confirms that a paper may carry their name.
+// Each author confirms that a paper may carry their name, under its title and in their place.
 import server/db { Tx }
 import server/http
 import server/verbs { Verbs }
 import ./access { Author }
+import ./appearances { position_in }
 import ./credits { Credits }
 import ./team { PaperId, Person, PersonId }
 
@@ -61,4 +62,54 @@ spec fn yet_to_confirm(authors: [credits.Author], confirmed: [PersonId]) -> [Per
   authors
     .map(author => Person { id: author.person_id, name: author.name })
     .filter(person => not confirmed.has(person.id))
+}
+
+// Returns the authors whose confirmations outlast a new author list.
+pub fn not_overtaken(previous: [PersonId], next: [PersonId]) -> List<PersonId> {
+  claim every id: PersonId { result.has(id) == keeps_place(previous, next, id) }
+
+  // Nobody is held to a place further down the list than the one they had.
+  claim if next.all_distinct(id => id) {
+    every id in result { position_in(next, id) <= position_in(previous, id) }
+  } by {
+    prove every id in result { position_in(next, id) <= position_in(previous, id) } by {
+      is_no_further_down(previous, next, id)
+    }
+  }
+
+  // `furthest` is the furthest down that anyone so far used to be.
+  var kept = List<PersonId>(), furthest = -1
+  for at, id in next {
+    invariant every ahead in next[..at] {
+      previous.has(ahead) and position_in(previous, ahead) <= furthest
+    }
+
+    invariant furthest == -1 or any ahead in next[..at] { position_in(previous, ahead) == furthest }
+    invariant every other: PersonId {
+      kept.has(other) == (position_in(next, other) < at and keeps_place(previous, next, other))
+    }
+
+    was_at = previous.find(id) else break  // A newcomer overtakes everyone after them.
+    if was_at > furthest {
+      kept.push(id)
+      furthest = was_at
+    }
+  }
+
+  kept
+}
+
+// Whether they're on both lists, and everyone who's now ahead of them already was.
+spec fn keeps_place(previous: [PersonId], next: [PersonId], id: PersonId) -> Bool {
+  previous.has(id) and next.has(id) and every ahead in next[..position_in(next, id)] {
+    position_in(previous, ahead) < position_in(previous, id)
+  }
+}
+
+proof fn is_no_further_down(previous: [PersonId], next: [PersonId], id: PersonId) {
+  require keeps_place(previous, next, id), next.all_distinct(other => other)
+  claim position_in(next, id) <= position_in(previous, id)
+
+  ahead = next[..position_in(next, id)]
+  pigeonhole_in_range(ahead, other => position_in(previous, other), 0, position_in(previous, id))
 }

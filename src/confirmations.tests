@@ -1,3 +1,4 @@
+import arrays
 import keys
 import tasks
 import server/scenarios
@@ -39,7 +40,7 @@ test "a token that's replaced while its request is arriving confirms nothing" {
   })
 }
 
-test "a confirmation outlasts a new order, but not being taken off the list" {
+test "a confirmation outlasts moving up, but not being taken off the list" {
   with_server(() => {
     (ann, bo) = (add_member("Ann", "Lee"), add_member("Bo", "Kim"))
     (paper, other) = (start_paper([ann, bo]), start_paper([bo]))
@@ -110,4 +111,52 @@ test "a confirmation's old idempotency key doesn't confirm a new title" {
     expect client.put("{paper}/confirmation", "").status() == 204
     expect unconfirmed(paper) == [ann.id]
   })
+}
+
+test "a new author list ends the confirmations of those it overtakes, even if it's undone" {
+  with_server(() => {
+    [ann, bo, cy, di, eve] = five_members()
+    (paper, other) = (confirmed_paper([ann, bo, cy, di]), confirmed_paper([ann, bo, cy, di]))
+    ann.set_authors(paper, [ann, cy, bo, di])
+    expect unconfirmed(paper) == [bo.id] and ann.submit(paper) == 409
+    expect bo.client.get("/papers?awaiting={bo.id}").int_at("items.size") == 1
+    expect bo.confirm(paper) == 204
+
+    ann.set_authors(paper, [ann, cy, eve, bo, di])
+    expect unconfirmed(paper) == [eve.id, bo.id, di.id]
+    ann.set_authors(paper, [ann, cy, bo, di])
+    expect unconfirmed(paper) == [bo.id, di.id] and unconfirmed(other) == []
+  })
+}
+
+test "a removal or a newcomer behind ends no other confirmation, and the lead's can end too" {
+  with_server(() => {
+    [ann, bo, cy, di, eve] = five_members()
+    paper = confirmed_paper([ann, bo, cy, di])
+    expect ann.client.put("{paper}/authors", scenes.authors_json([di.id, bo.id])).status() == 400
+    ann.set_authors(paper, [ann, cy, di, eve])
+    expect unconfirmed(paper) == [eve.id]
+    ann.set_authors(paper, [cy, ann, di, eve])
+    expect unconfirmed(paper) == [ann.id, eve.id]
+  })
+}
+
+test "a new author list is compared with the draft as a merge left it" {
+  with_server(() => {
+    [ann, bo, cy, twin, _] = five_members()
+    paper = confirmed_paper([ann, twin, bo, cy])
+    expect merge("people", twin.id, cy.id).status() == 204
+    expect scenes.byline(paper) == "A. Lee, C. Lee and B. Lee" and unconfirmed(paper) == []
+    for second in [twin, cy] {
+      ann.set_authors(paper, [ann, second, bo])
+      expect unconfirmed(paper) == []
+    }
+
+    ann.set_authors(paper, [ann, bo, cy])
+    expect unconfirmed(paper) == [cy.id]
+  })
+}
+
+fn five_members() -> [scenes.Colleague; 5] {
+  arrays.map(["Ann", "Bo", "Cy", "Di", "Eve"], given => add_member(given, "Lee"))
 }

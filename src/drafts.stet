@@ -8,7 +8,9 @@ import server/row
 import server/verbs { Verbs }
 import ./access { Administrator, Lead, Member }
 import ./appearances { first_appearances }
+import ./confirmations
 import ./lines { Title }
+import ./papers
 import ./team { PaperId, PersonId }
 
 const max_authors = 500
@@ -58,13 +60,33 @@ fn set_authors(lead: Lead, edit tx: Tx, new: NewAuthors) {
   )
   error.check(ids.has(lead.id), "The lead has to be an author.", code: "lead_not_listed")
 
+  replace_authors(lead, edit tx, ids)
+}
+
+fn replace_authors(lead: Lead, edit tx: Tx, ids: [PersonId]) {
+  // The new list is compared with the one that it replaces.
+  claim before papers.listed_authors(_, _) { store_authors never called }
+  claim before access.end_confirmations(by, _, keeping) {
+    by.paper == lead.paper
+      and last papers.listed_authors(_, lead.paper) returned listed
+      and keeping == confirmations.not_overtaken(listed, ids)
+  }
+
+  claim if succeeds {
+    store_authors(ids: ids) returned _ and access.end_confirmations returned _
+  }
+
+  previous = papers.listed_authors(edit tx, lead.paper)
+  store_authors(lead, edit tx, ids)
+  access.end_confirmations(lead, edit tx, keeping: confirmations.not_overtaken(previous, ids))
+}
+
+fn store_authors(lead: Lead, edit tx: Tx, ids: [PersonId]) {
   rows = access.authorships_to_edit(lead, edit tx)
   tx.execute("delete from {rows}")
   _ = tx.insert_all(rows, List.filled_by(ids.size, position => {
     Authorship { paper_id: lead.paper, position, person_id: ids[position] }
   }))
-
-  access.end_confirmations(lead, edit tx, keeping: ids)
 }
 
 data NewLead is Json { person_id: PersonId }

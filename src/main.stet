@@ -25,6 +25,10 @@ claim never uses submissions.store except [submissions.submit]
 claim never uses access.submission_to_correct except [submissions.store_correction]
 claim never uses submissions.store_correction except [submissions.correct_name]
 
+// So does each way to write an author list, which may end confirmations.
+claim never uses access.authorships_to_edit except [drafts.store_authors]
+claim never uses drafts.store_authors except [drafts.replace_authors]
+
 fn add_routes(edit router: http.Router<access.Bearer>) {
   people.add_routes(edit router)
   institutions.add_routes(edit router)

@@ -192,8 +192,12 @@ fn Model.set_authors(edit self, at: Size) {
   status = @people[lead].colleague.client.put("{paper.path}/authors", body).status()
   expect status == paper.unless_submitted(204)
   if status != 204 { return }
-  paper.authors = once_each(chosen)
-  paper.confirmed.retain(id => chosen.has(id))
+  shown = replace(edit paper.authors, once_each(chosen))
+  paper.confirmed.retain(id => chosen.has(id) and ahead_of(id, shown).has_all(ahead_of(id, chosen)))
+}
+
+fn ahead_of(id: Int, authors: [Int]) -> Set<Int> {
+  Set.of(authors[..authors.find(id) else panic("only an author has confirmed")])
 }
 
 fn ModelPaper.set_title(edit self, who: Colleague, title: Str) {

@@ -144,8 +144,10 @@ pub fn rebuild_credits(edit tx: Tx, id: PaperId) -> Credits {
   credits.build(profiles.load(edit tx, listed))
 }
 
-fn listed_authors(edit tx: Tx, id: PaperId) -> List<PersonId> {
-  tx.all<PersonId>(
-    "select person_id from {access.authorships()} where paper_id = {id} order by position"
-  )
+// Follows merges, so it has someone twice if both they and their duplicate were listed.
+pub fn listed_authors(edit tx: Tx, id: PaperId) -> List<PersonId> {
+  tx.all<PersonId>("""
+    select person.current_id from {access.authorships()}
+    join {access.people()} on person.id = person_id where paper_id = {id} order by position
+    """)
 }

@@ -63,3 +63,15 @@ test "a new title that races a submission either stops it or is refused" {
     expect statuses.sorted() == [204, 409]
   })
 }
+
+test "a new order that races a submission either stops it or is refused" {
+  with_server(() => {
+    (ann, bo) = (add_member("Ann", "Lee"), add_member("Bo", "Kim"))
+    (paper, swapped) = (confirmed_paper([ann, bo]), scenes.authors_json([bo.id, ann.id]))
+    statuses = at_once(at => {
+      if at == 0 { ann.submit(paper) } else { ann.client.put("{paper}/authors", swapped).status() }
+    })
+
+    expect statuses.sorted() == [204, 409]
+  })
+}
