@@ -141,7 +141,7 @@ test "a removal or a newcomer behind ends no other confirmation, and the lead's 
   })
 }
 
-test "a new author list is compared with the draft as a merge left it" {
+test "a new author list is compared with the draft as a merge left it, and a new lead ends nothing" {
   with_server(() => {
     [ann, bo, cy, twin, _] = five_members()
     paper = confirmed_paper([ann, twin, bo, cy])
@@ -154,6 +154,9 @@ test "a new author list is compared with the draft as a merge left it" {
 
     ann.set_authors(paper, [ann, bo, cy])
     expect unconfirmed(paper) == [cy.id]
+
+    expect admin().put("{paper}/lead", scenes.lead_json(twin.id)).status() == 204
+    expect admin().get(paper).int_at("lead_id") == cy.id and unconfirmed(paper) == [cy.id]
   })
 }
 

@@ -93,10 +93,11 @@ data NewLead is Json { person_id: PersonId }
 
 fn set_lead(admin: Administrator, edit tx: Tx, id: PaperId, new: NewLead) {
   draft = access.draft_to_manage(admin, edit tx, id)
+  person = tx.find<access.PersonKey>(access.people(), new.person_id)?.current_id else new.person_id
   error.check(
-    access.is_author(edit tx, id, new.person_id),
+    access.is_author(edit tx, id, person),
     "The lead has to be an author.",
     code: "lead_not_listed",
   )
-  tx.must_change("update {draft} set lead_id = {new.person_id}")
+  tx.must_change("update {draft} set lead_id = {person}")
 }

@@ -1,6 +1,6 @@
 import keys
 import server/scenarios
-import ./scenes { add_member, admin, authors_json, byline, start_paper, with_server }
+import ./scenes { add_member, admin, authors_json, byline, lead_json, start_paper, with_server }
 
 with scenarios
 with Keys, keys.KeyChecks = scenes.test_keys()
@@ -58,7 +58,21 @@ test "the administrator passes the lead to another author" {
   })
 }
 
-fn lead_json(id: Int) -> Text { json.object().put("person_id", id).finish() }
+test "a duplicate's id names the kept person as the lead, if they're an author" {
+  with_server(() => {
+    (ann, bo, twin) = (add_member("Ann", "Lee"), add_member("Bo", "Kim"), add_member("B.", "Kim"))
+    paper = start_paper([ann])
+    expect scenes.merge("people", twin.id, bo.id).status() == 204
+    for id in [twin.id, 99] {
+      refusal = admin().put("{paper}/lead", lead_json(id))
+      expect refusal.status() == 400 and refusal.text_at("code") == "lead_not_listed"
+    }
+
+    ann.set_authors(paper, [ann, bo])
+    expect admin().put("{paper}/lead", lead_json(twin.id)).status() == 204
+    expect admin().get(paper).int_at("lead_id") == bo.id
+  })
+}
 
 test "a merged person counts once toward the limit, even if both of their ids are sent" {
   set_time_limit(120s)

@@ -208,8 +208,8 @@ fn ModelPaper.set_title(edit self, who: Colleague, title: Str) {
   @confirmed.clear()
 }
 
-fn ModelPaper.set_lead(edit self, id: Int) {
-  status = admin().put("{@path}/lead", json.object().put("person_id", id).finish()).status()
+fn ModelPaper.set_lead(edit self, id: Int, sent: Int) {
+  status = admin().put("{@path}/lead", json.object().put("person_id", sent).finish()).status()
   expect status == @unless_submitted(if @authors.has(id) { 204 } else { 400 })
   if status == 204 { @lead = id }
 }
@@ -287,7 +287,7 @@ fn Model.step(edit self) {
     }
     15 => {
       sent = @any_id_of_person(id)
-      @papers[at].set_lead(sent)
+      @papers[at].set_lead(id, sent)
     }
     16 => @papers[at].withdraw(who)
     17 | 18 => @papers[at].confirm(who)

@@ -73,6 +73,8 @@ pub fn merge(kind: Str, duplicate: Int, into: Int) -> Reply {
 
 pub fn authors_json(ids: [Int]) -> Text { json.object().put("person_ids", ids).finish() }
 
+pub fn lead_json(id: Int) -> Text { json.object().put("person_id", id).finish() }
+
 pub fn Colleague.set_authors(self, paper: Str, authors: [Colleague]) {
   body = authors_json(authors.map(author => author.id))
   expect @client.put("{paper}/authors", body).status() == 204
