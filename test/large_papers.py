@@ -92,6 +92,20 @@ def longest_line(n):
     return "\N{MATHEMATICAL BOLD CAPITAL A}" * 195 + f"{n:05}"
 
 
+def edit_after_confirming(team):
+    paper, lead = confirmed_paper(team), team[0]
+    ids = [member.id for member in team]
+
+    def missing():
+        return [person["id"] for person in lead.call("GET", paper)["missing_confirmations"]]
+
+    order = ids[:250] + ids[:249:-1]
+    timed("reorder", lambda: lead.call("PUT", f"{paper}/authors", {"person_ids": order}))
+    assert missing() == order[251:]
+    timed("retitle", lambda: lead.call("PUT", f"{paper}/title", {"title": longest_line(0) * 5}))
+    assert missing() == order
+
+
 def largest_paper():
     institutions = at_once(lambda n: add_institution(longest_line(n)), range(10_000))
 
@@ -101,6 +115,7 @@ def largest_paper():
         return member
 
     team = at_once(add_member, range(500))
+    edit_after_confirming(team)
     paper, lead = confirmed_paper(team), team[0]
     call(ADMIN, "POST", f"/institutions/{institutions[0]}/merge", {"into": institutions[-1]})
 
