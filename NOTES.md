@@ -1,6 +1,7 @@
 # Notes
 
 ## Open questions
+- **Should a confirmation say which title and order I saw?** Here it's for the draft as it stands when the request is carried out. So if the lead edits between my reading and my confirming, I confirm what I haven't seen. The alternative is to send a version with it.
 - **Should a blank filler count as a space too?** Here U+3164 is skipped as invisible, so "Fry", "and" and "Ghost" joined by it are one word, and accepted. Some fonts print it as a gap.
 
 ## Rules that must always hold

@@ -1,6 +1,6 @@
 # Mission paper author lists
 
-An HTTP service on Postgres that keeps the credits of a science team's papers. Members maintain their names, affiliations and grants, and confirm each paper. Lead authors choose the order, and an administrator merges duplicates. A draft's credits follow every edit and merge. A submitted paper keeps its own.
+An HTTP service on Postgres that keeps the credits of a science team's papers. Members maintain their names, affiliations and grants, and confirm each paper. Lead authors choose the order, and an administrator merges duplicates. A draft's credits follow every edit and merge, and an author confirms it again if the lead changes its title or puts someone new ahead of them. A submitted paper keeps its own.
 
 ## Running it
 
