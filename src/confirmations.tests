@@ -1,4 +1,3 @@
-import arrays
 import keys
 import tasks
 import server/scenarios
@@ -115,7 +114,7 @@ test "a confirmation's old idempotency key doesn't confirm a new title" {
 
 test "a new author list ends the confirmations of those it overtakes, even if it's undone" {
   with_server(() => {
-    [ann, bo, cy, di, eve] = five_members()
+    [ann, bo, cy, di, eve] = five_members() else panic("there are five")
     (paper, other) = (confirmed_paper([ann, bo, cy, di]), confirmed_paper([ann, bo, cy, di]))
     ann.set_authors(paper, [ann, cy, bo, di])
     expect unconfirmed(paper) == [bo.id] and ann.submit(paper) == 409
@@ -131,7 +130,7 @@ test "a new author list ends the confirmations of those it overtakes, even if it
 
 test "a removal or a newcomer behind ends no other confirmation, and the lead's can end too" {
   with_server(() => {
-    [ann, bo, cy, di, eve] = five_members()
+    [ann, bo, cy, di, eve] = five_members() else panic("there are five")
     paper = confirmed_paper([ann, bo, cy, di])
     expect ann.client.put("{paper}/authors", scenes.authors_json([di.id, bo.id])).status() == 400
     ann.set_authors(paper, [ann, cy, di, eve])
@@ -143,7 +142,7 @@ test "a removal or a newcomer behind ends no other confirmation, and the lead's 
 
 test "a new author list is compared with the draft as a merge left it, and a new lead ends nothing" {
   with_server(() => {
-    [ann, bo, cy, twin, _] = five_members()
+    [ann, bo, cy, twin, _] = five_members() else panic("there are five")
     paper = confirmed_paper([ann, twin, bo, cy])
     expect merge("people", twin.id, cy.id).status() == 204
     expect scenes.byline(paper) == "A. Lee, C. Lee and B. Lee" and unconfirmed(paper) == []
@@ -160,6 +159,6 @@ test "a new author list is compared with the draft as a merge left it, and a new
   })
 }
 
-fn five_members() -> [scenes.Colleague; 5] {
-  arrays.map(["Ann", "Bo", "Cy", "Di", "Eve"], given => add_member(given, "Lee"))
+fn five_members() -> List<scenes.Colleague> {
+  ["Ann", "Bo", "Cy", "Di", "Eve"].map(given => add_member(given, "Lee"))
 }
