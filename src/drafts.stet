@@ -64,6 +64,8 @@ fn set_authors(lead: Lead, edit tx: Tx, new: NewAuthors) {
 }
 
 fn replace_authors(lead: Lead, edit tx: Tx, ids: [PersonId]) {
+  proved require ids.all_distinct(id => id)
+
   // The new list is compared with the one that it replaces.
   claim before papers.listed_authors(_, _) { store_authors never called }
   claim before access.end_confirmations(by, _, keeping) {
