@@ -1,23 +1,25 @@
 # Notes
 
 ## Open questions
-- **Should a confirmation say which title and order I saw?** Here it's for the draft as it stands when the request is carried out. So if the lead edits between my reading and my confirming, I confirm what I haven't seen. The alternative is to send a version with it.
-- **Should a blank filler count as a space too?** Here U+3164 is skipped as invisible, so "Fry", "and" and "Ghost" joined by it are one word, and accepted. Some fonts print it as a gap.
+- **Should sorting skip the apostrophes that Unicode counts as letters?** Here U+02BC and the ʻokina are letters, as they are in the rule for names. So "OʼNeil" typed with one goes after "Owen" until its owner sets a sort name, while ' and ’ are skipped.
 
 ## Rules that must always hold
 1. My affiliation marks point to my institutions, which are numbered from one in order of first appearance, with no gaps, repeats or unused entries.
-2. After my duplicate is merged I appear once on each draft, in the earlier of my positions, and nobody else is lost or reordered.
+2. After my duplicate is merged I appear once on each draft, in the earlier of my positions, and nobody else is lost or reordered. The alphabetical group counts as one position, and within it I stand where the kept person sorts.
 3. No reader of a draft can mistake my initials for a co-author's.
 4. Each of my grants is credited to me, and nobody else's is.
 5. A submitted paper's credits and text never change, except for my own name when I ask.
-6. No paper is submitted with my name on it until I've confirmed it. Once the lead has changed the title or put someone new ahead of me, it isn't submitted until I've confirmed again.
-7. Only I or the administrator edit my profile, only the lead orders or submits a paper, and only the administrator merges.
-8. No route takes a name that breaks README.md's rule for names.
+6. No paper is submitted with my name on it until I've confirmed it. Once the lead has changed the title, taken away my place or placed someone new ahead of me, it isn't submitted until I've confirmed again. A newcomer to the alphabetical group ends nobody's confirmation.
+7. Only I or the administrator edit my profile or my sort name, only the lead orders or submits a paper, and only the administrator merges.
+8. No route takes a name or a sort name that breaks README.md's rule for names.
+9. On a draft, the placed authors come first, in the lead's order, and everyone else follows once each in alphabetical order, whatever has been renamed or merged and however their ids were sent.
+10. A submitted paper's order never changes, and nor does its `alphabetical_from`.
 
 ## Other rules
 - Everyone who is signed in sees every profile and paper. Nothing is ever deleted but a confirmation or an entry in a list.
 - The administrator is a token and not a person, so can't be an author. They can issue any member's token, which ends that member's last one. A request that's still arriving or waiting with an ended token is refused, though a transaction that has already begun may commit.
 - A name, an address or an award number is one line of up to 200 characters, and a title of up to 1,000, with no space at either end. A given name may be empty. A family name made only of symbols, such as "Ⓕ", is refused even if they stand for letters.
+- U+3164 is invisible, and not a space, so "Fry", "and" and "Ghost" joined by it are one word, and accepted.
 - An author list prints "J. Smith", or "Jane Smith" if that's ambiguous. A funding credit tries "J.S." first, and ends with "Jane Smith (author 3)" for namesakes.
 - Case, typeface, spaces, punctuation and invisible characters don't tell two printed names apart, so even "Y. Zhou" and "Y. Z. Hou" are spelled out. Nor does the dot on a Turkish i, or a Greek or Cyrillic letter whose capital looks like another alphabet's. Accents and middle initials do, so "J. Smith" and "J. A. Smith" aren't expanded.
 - A script without capitals isn't abbreviated.
@@ -25,13 +27,16 @@
 - A draft credits all of each author's current affiliations and grants.
 - A funder is an institution, and is merged as one. Two grants are the same if their funders are, and their award numbers match exactly.
 - Something that's sent twice in a list counts once, in its earlier place, even if one of the two has a merged duplicate's id.
-- The lead gives the whole order, and a change of name moves nobody.
+- `person_ids` has to be sent, even if it's empty.
+- Sorting takes plain forms before it picks out letters and digits, so "Ⅲ" counts as "iii" and "²" as "2". Every combining mark counts as an accent, and a Greek word's final "Σ" as "ς".
 - The lead has to be an author, needn't go first, and confirms like anyone else.
 - No paper is submitted with a confirmation missing. The lead can take a silent author off the list.
+- A confirmation is for the draft as it stands when the request is carried out, even if the lead has edited it since I read it.
 - A title that differs in any way from the current one ends every confirmation of that draft.
-- A new author list ends my confirmation if it leaves me out, or has anyone ahead of me who wasn't ahead of me as the draft showed just before.
-- Undoing an edit doesn't bring a confirmation back. Nothing else ends one, unless its author withdraws it.
-- A merged person has the kept person's name and token, and their affiliations and grants followed by the duplicate's. They lead what either led, and have confirmed what either confirmed. A merge that would overfill a profile is refused.
+- A new author list ends my confirmation if it leaves me out, or has anyone ahead of me who wasn't ahead of me as the draft showed just before. On both lists, every placed author is ahead of the alphabetical ones, and those aren't ahead of one another.
+- It also ends mine if I was placed and am now alphabetical, even at the same position.
+- Undoing an edit doesn't bring a confirmation back. Nothing else ends one, not even a change of name or sort name or a merge that moves me, unless I withdraw it.
+- A merged person has the kept person's name, sort name (even if that's none) and token, and their affiliations and grants followed by the duplicate's. They lead what either led, and have confirmed what either confirmed. A merge that would overfill a profile is refused.
 - A merge can't be undone. A duplicate's id then stands for the one that was kept, except in another merge, a new token or an institution's edit, which need the current id.
 - A submitted paper's title, lead and confirmations are fixed too, and its credits keep the ids that they were submitted with. Its `lead_id` follows a merge.
 - A submitted paper keeps both halves of a duplicate, and the merged person's name correction changes both.
