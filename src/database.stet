@@ -214,5 +214,6 @@ pub Migrations is db.Schema {
           or not exists (select 1 from confirmation where confirmation.paper_id = new.id)
         """,
     ),
+    db.step("add_sort_name", "alter table person add column sort_as text not null default ''"),
   ]
 }

@@ -8,13 +8,14 @@ import server/owned
 import server/row
 import server/verbs { Verbs }
 import ./access { Administrator, Insider, ProfileEditor }
-import ./sent_names { SentName }
+import ./sent_names { SentName, SortName }
 import ./team { Person, PersonId }
 
 pub fn add_routes(edit router: http.Router<access.Bearer>) {
   router.read("GET /people", list)
   router.change("POST /people", add)
   router.change("PUT /people/:id/name", rename)
+  router.change("PUT /people/:id/sort-name", set_sort_name)
 
   // A token is never stored, so a retry can't be sent the same one. It gets a new one.
   router.change("POST /people/:id/token", replace_token, key: :ignored)
@@ -34,9 +35,17 @@ fn add(admin: Administrator, edit tx: Tx, name: SentName) -> Created<Added> {
 }
 
 fn rename(editor: ProfileEditor, edit tx: Tx, name: SentName) {
-  tx.must_change(
-    "update {access.person_to_edit(editor)} set given = {name.given}, family = {name.family}"
-  )
+  tx.must_change("""
+    update {access.person_to_edit(editor)}
+    set given = {name.given}, family = {name.family},
+      sort_as = case when family = {name.family} then sort_as else '' end
+    """)
+}
+
+data NewSortName is Json { sort_as: SortName }
+
+fn set_sort_name(editor: ProfileEditor, edit tx: Tx, new: NewSortName) {
+  tx.must_change("update {access.person_to_edit(editor)} set sort_as = {new.sort_as}")
 }
 
 // The member's last token stops working.

@@ -1,6 +1,6 @@
 import keys
 import server/scenarios { anonymous }
-import ./scenes { add_member, admin, name_json, with_server }
+import ./scenes { add_member, admin, name_json, sort_name_json, with_server }
 
 with scenarios
 with Keys, keys.KeyChecks = scenes.test_keys()
@@ -38,5 +38,48 @@ test "a name is changed only by its member or the administrator" {
     listed = bo.client.get("/people")
     expect listed.json_at("items.0.name") == name_json("Anne", "Li")
     expect listed.json_at("items.1.name") == name_json("Bo", "Gim")
+  })
+}
+
+test "a sort name is set or cleared only by its member or the administrator" {
+  with_server(() => {
+    (ann, tess) = (add_member("Ann", "Young"), add_member("Tess", "van Dijk"))
+    path = "/people/{tess.id}/sort-name"
+    tess.set_sort_name("Dijk")
+    expect ann.client.put(path, sort_name_json("Zz")).status() == 403
+    expect admin().put("/people/99/sort-name", sort_name_json("Zz")).status() == 404
+    for refused in ["---", "Dijk, van", " ", "Dijk ", "Di\njk", "é".repeat(201)] {
+      reply = tess.client.put(path, sort_name_json(refused))
+      expect reply.status() == 400 and reply.text_at("field") == "sort_as"
+    }
+
+    expect tess.client.put(path, `{}`).status() == 400
+    expect ann.client.get("/people/{tess.id}").text_at("sort_as") == "Dijk"
+    expect ann.client.get("/people/{ann.id}").text_at("sort_as") == ""
+    expect admin().put(path, sort_name_json("")).status() == 204 and tess.profile().sort_as == ""
+  })
+}
+
+test "any change of family name clears a sort name, and a new given name doesn't" {
+  with_server(() => {
+    tess = add_member("Tess", "van Dijk")
+    tess.set_sort_name("Dijk")
+    tess.rename("Tessa", "van Dijk")
+    expect tess.profile().sort_as == "Dijk"
+    for family in ["Van Dijk", "van Dijk"] {
+      tess.rename("Tessa", family)
+      expect tess.profile().sort_as == ""
+    }
+  })
+}
+
+test "a merged person has the kept person's sort name, even if that's none" {
+  kept = each("", "Dijk")
+  with_server(() => {
+    (tess, twin) = (add_member("Tess", "van Dijk"), add_member("T.", "van Dijk"))
+    tess.set_sort_name(kept)
+    twin.set_sort_name("Aaron")
+    expect scenes.merge("people", twin.id, tess.id).status() == 204
+    expect tess.profile().sort_as == kept and twin.profile().sort_as == kept
   })
 }

@@ -3,11 +3,11 @@
 import error
 import sql { Row }
 import ./appearances { are_first_appearances, first_appearances }
-import ./lines { FilledLine }
+import ./lines { FilledLine, Line }
 import ./team { Grant, Institution, InstitutionId, Name, PersonId, Profile }
 
 // Merges have been followed, so every id but `asked_id` is a current one.
-pub data PersonRow is Row { asked_id: PersonId, id: PersonId, name: Name }
+pub data PersonRow is Row { asked_id: PersonId, id: PersonId, name: Name, sort_as: Line }
 pub data AffiliationRow is Row { person_id: PersonId, institution_id: InstitutionId }
 pub data GrantRow is Row { person_id: PersonId, funder_id: InstitutionId, award: FilledLine }
 
@@ -55,6 +55,7 @@ fn Rows.profiles_by_id(self) -> Map<PersonId, Profile> {
     profiles[person.id] = Profile {
       id: person.id,
       name: person.name,
+      sort_as: person.sort_as,
       affiliations: affiliations_of(affiliations.get(person.id) else [], institutions),
       grants: grants_of(grants.get(person.id) else [], institutions),
     }
@@ -85,7 +86,9 @@ fn grants_of(rows: [GrantRow], institutions: Directory) -> List<Grant> {
 // Whether the profile has what the rows say of its person, and nothing of anyone else's.
 pub spec fn Rows.describe(self, profile: Profile) -> Bool {
   opaque
-  @people.any(person => person.id == profile.id and person.name == profile.name)
+  @people.any(person => {
+    person.id == profile.id and person.name == profile.name and person.sort_as == profile.sort_as
+  })
     and are_affiliations(
       profile.affiliations,
       @affiliations.filter(row => row.person_id == profile.id),

@@ -37,7 +37,7 @@ pub fn load(edit tx: Tx, ids: [PersonId]) -> List<Profile> {
 
 fn read_rows(edit tx: Tx, ids: [PersonId]) -> profile_rows.Rows {
   people = tx.all<PersonRow>("""
-    select asked.id as asked_id, kept.id, kept.given, kept.family
+    select asked.id as asked_id, kept.id, kept.given, kept.family, kept.sort_as
     from {access.people()} asked
     join {access.people()} kept on kept.id = asked.current_id
     where asked.id = any({ids})

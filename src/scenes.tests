@@ -40,6 +40,12 @@ pub fn Colleague.rename(self, given: Str, family: Str) {
   expect @client.put("/people/{@id}/name", name_json(given, family)).status() == 204
 }
 
+pub fn sort_name_json(sort_as: Str) -> Text { json.object().put("sort_as", sort_as).finish() }
+
+pub fn Colleague.set_sort_name(self, sort_as: Str) {
+  expect @client.put("/people/{@id}/sort-name", sort_name_json(sort_as)).status() == 204
+}
+
 pub fn add_institution(name: Str) -> Int {
   admin().post("/institutions", json.object().put("name", name).finish()).int_at("id")
 }

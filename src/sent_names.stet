@@ -20,6 +20,9 @@ pub type Family = FilledLine
   where is_one_entry(it) and as_seen(it).char_list().any(lines.is_letter_or_digit),
     "needs a visible letter or digit, and can't have a square bracket, a comma or the word \"and\""
 
+pub type SortName = Text
+  where it.is_empty() or Family.of(it) is not none, "must be empty, or a valid family name"
+
 fn is_one_entry(part: Str) -> Bool {
   // Split first, since the plain form of a lone accent, as in "and´s", begins with a space.
   unicode.split_where(part, is_gap).all(typed => {

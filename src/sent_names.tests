@@ -134,3 +134,22 @@ test "every route takes just the names that read as one person's" (seed: Seed) {
     }
   })
 }
+
+test "a sort name is taken just if it's empty or would do as a family name" (seed: Seed) {
+  with_server(() => {
+    ann = add_member("Ann", "Lee")
+    var rng = random.new(seed), stored = ""
+    for _ in 0..30 {
+      part = any_part(edit rng)
+      reply = ann.client.put("/people/{ann.id}/sort-name", scenes.sort_name_json(part.typed))
+      if part.typed.is_empty() or (part.names_someone() and not part.breaks_entry()) {
+        expect reply.status() == 204
+        stored = part.typed
+      } else {
+        expect reply.status() == 400 and reply.text_at("field") == "sort_as"
+      }
+
+      expect ann.profile().sort_as == stored
+    }
+  })
+}

@@ -23,10 +23,12 @@ pub data Institution is Json, Row { id: InstitutionId, name: Text, address: Text
 // Two people hold the same grant if they give the same funder and award number.
 pub data Grant is Json { funder: Institution, award: FilledLine }
 
-// Both lists are in the order that the member chose.
+// Both lists are in the order that the member chose. Unless it's empty, `sort_as` replaces the
+// family name in sorting.
 pub data Profile is Json {
   id: PersonId,
   name: Name,
+  sort_as: Line = "",
   affiliations: List<Institution> = [],
   grants: List<Grant> = [],
 }
