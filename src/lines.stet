@@ -17,6 +17,14 @@ fn is_printable(text: Str) -> Bool {
 
 pub fn is_letter_or_digit(char: Char) -> Bool { unicode.is_letter(char) or unicode.is_digit(char) }
 
+pub fn visible(text: Str) -> Text { unicode.split_where(text, is_invisible).join("") }
+
+fn is_invisible(char: Char) -> Bool {
+  unicode.is_default_ignorable(char)
+    or char is '\u{fff9}'..='\u{fffb}'    // the controls around an annotation
+    or char is '\u{13430}'..='\u{13442}'  // hieroglyphs' controls, and their two blank letters
+}
+
 expect Line.of("") is not none
 expect Line.of(each(" Smith", "Smith\u{a0}", "a\nb", "a\u{202e}b", "a\u{0}b")) is none
 expect Line.of("é".repeat(200)) is not none and Line.of("é".repeat(201)) is none

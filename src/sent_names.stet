@@ -32,14 +32,6 @@ fn is_one_entry(part: Str) -> Bool {
 }
 
 // Skips invisible characters, and makes wide or styled ones plain.
-fn as_seen(text: Str) -> Text {
-  unicode.nfkc(unicode.split_where(text, is_invisible).join(""))
-}
+fn as_seen(text: Str) -> Text { unicode.nfkc(lines.visible(text)) }
 
 fn is_gap(char: Char) -> Bool { char.is_space() or char == '\u{2800}' }  // Braille's space
-
-fn is_invisible(char: Char) -> Bool {
-  unicode.is_default_ignorable(char)
-    or char is '\u{fff9}'..='\u{fffb}'    // the controls around an annotation
-    or char is '\u{13430}'..='\u{13442}'  // hieroglyphs' controls, and their two blank letters
-}
