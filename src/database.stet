@@ -215,5 +215,46 @@ pub Migrations is db.Schema {
         """,
     ),
     db.step("add_sort_name", "alter table person add column sort_as text not null default ''"),
+    // An alphabetical author's `position` only tells their row from the others.
+    db.step(
+      "add_alphabetical_authors",
+      "alter table authorship add column is_alphabetical boolean not null default false",
+    ),
+    db.step("add_alphabetical_from", "alter table submission add column alphabetical_from integer"),
+    db_rules.on_update(
+      "alphabetical_from_is_fixed",
+      "submission",
+      "new.alphabetical_from is not distinct from old.alphabetical_from",
+    ),
+    db_rules.on_insert(
+      "alphabetical_from_is_the_drafts",
+      "submission",
+      """
+        new.alphabetical_from is not distinct from (
+          select case when bool_or(listed.is_alphabetical)
+            then 1 + count(*) filter (where not listed.is_alphabetical) end
+          from (
+            select bool_and(authorship.is_alphabetical) as is_alphabetical
+            from authorship join person on person.id = authorship.person_id
+            where authorship.paper_id = new.paper_id group by person.current_id) listed)
+        """,
+    ),
+    // The database doesn't know the alphabet, so both sides list the alphabetical authors by id.
+    db_rules.on_insert(
+      "submitted_authors_are_the_drafts_groups",
+      "submission",
+      """
+        (select jsonb_agg(credited.entry -> 'person_id'
+          order by least(credited.place, new.alphabetical_from), credited.entry -> 'person_id')
+        from jsonb_array_elements(new.authors) with ordinality as credited (entry, place)) = (
+          select jsonb_agg(listed.current_id order by listed.earliest nulls last, listed.current_id)
+          from (
+            select person.current_id,
+              min(authorship.position) filter (where not authorship.is_alphabetical) as earliest
+            from authorship join person on person.id = authorship.person_id
+            where authorship.paper_id = new.paper_id group by person.current_id) listed)
+        """,
+    ),
+    db_rules.drop("submitted_authors_are_the_drafts"),
   ]
 }

@@ -1,5 +1,6 @@
 // Tries the database's own rules, and reading its rows, with statements that no route would send.
 import error
+import json
 import keys
 import sql
 import server/scenarios
@@ -131,6 +132,60 @@ test "a submission needs exactly its draft's authors, in their order" {
       _ = send("delete from authorship where paper_id = 2")
       for at, id in listed { _ = send("insert into authorship values (2, {at}, {id})") }
       expect_refused("submitted_authors_are_the_drafts", "{submit_second}")
+    }
+  })
+}
+
+data Entry is json.Json { person_id: Int }
+
+fn submit_as(ids: [Int], alphabetical_from: Int?) -> sql.Statement {
+  credits = json.object().put("authors", ids.map(person_id => Entry { person_id })).finish()
+  """
+    insert into submission (paper_id, credits, alphabetical_from)
+    values (1, {credits}::text::jsonb, {alphabetical_from})
+    """
+}
+
+test "a submission needs its placed authors in their order, and then each of the others once" {
+  with_server(() => {
+    _ = scenes.confirmed_paper(List.filled_by(7, at => add_member("", "N{at}")))
+    _ = send("delete from authorship")
+    for at, id in [6, 1, 2, 3, 4, 7] {
+      _ = send("insert into authorship values (1, {at}, {id}, {at >= 2})")
+    }
+
+    // That leaves 3 and 1 placed, and 2 and 4 alphabetical.
+    for (duplicate, kept) in [(6, 3), (7, 4)] {
+      expect scenes.merge("people", duplicate, kept).status() == 204
+    }
+
+    others: List<List<Int>> = [
+      [],
+      [3, 1, 4],
+      [3, 1, 4, 5],
+      [3, 1, 4, 2, 5],
+      [3, 1, 4, 4],
+      [3, 1, 4, 2, 2],
+      [3, 1, 4, 2, 3],
+      [1, 3, 4, 2],
+      [3, 4, 1, 2],
+      [4, 2, 3, 1],
+    ]
+    for ids in others {
+      expect_refused("submitted_authors_are_the_drafts_groups", submit_as(ids, 3))
+    }
+
+    wrong_starts: List<Int?> = [none, 2, 4]
+    for from in wrong_starts {
+      expect_refused("alphabetical_from_is_the_drafts", submit_as([3, 1, 2, 4], from))
+    }
+
+    expect send(submit_as([3, 1, 4, 2], 3)) == 1
+    for from in wrong_starts {
+      expect_refused(
+        "alphabetical_from_is_fixed",
+        "update submission set alphabetical_from = {from}",
+      )
     }
   })
 }
