@@ -4,6 +4,7 @@ import server/http
 import server/verbs { Verbs }
 import ./access { Author }
 import ./appearances { position_in }
+import ./author_lists { AuthorList }
 import ./credits { Credits }
 import ./team { PaperId, Person, PersonId }
 
@@ -65,51 +66,51 @@ spec fn yet_to_confirm(authors: [credits.Author], confirmed: [PersonId]) -> [Per
 }
 
 // Returns the authors whose confirmations outlast a new author list.
-pub fn not_overtaken(previous: [PersonId], next: [PersonId]) -> List<PersonId> {
+pub fn not_overtaken(previous: AuthorList, next: AuthorList) -> List<PersonId> {
   claim every id: PersonId { result.has(id) == keeps_place(previous, next, id) }
 
   // Nobody is held to a place further down the list than the one they had.
-  claim if next.all_distinct(id => id) {
-    every id in result { position_in(next, id) <= position_in(previous, id) }
-  } by {
-    prove every id in result { position_in(next, id) <= position_in(previous, id) } by {
-      is_no_further_down(previous, next, id)
-    }
+  claim every id in result { rank(next, id) <= rank(previous, id) } by {
+    is_no_further_down(previous, next, id)
   }
 
   // `furthest` is the furthest down that anyone so far used to be.
   var kept = List<PersonId>(), furthest = -1
-  for at, id in next {
-    invariant every ahead in next[..at] {
-      previous.has(ahead) and position_in(previous, ahead) <= furthest
-    }
-
-    invariant furthest == -1 or any ahead in next[..at] { position_in(previous, ahead) == furthest }
+  for at, id in next.placed {
+    invariant every ahead in next.placed[..at] { rank(previous, ahead) <= furthest }
+    invariant furthest == -1 or any ahead in next.placed[..at] { rank(previous, ahead) == furthest }
     invariant every other: PersonId {
-      kept.has(other) == (position_in(next, other) < at and keeps_place(previous, next, other))
+      kept.has(other) == (rank(next, other) < at and keeps_place(previous, next, other))
     }
 
-    was_at = previous.find(id) else break  // A newcomer overtakes everyone after them.
+    was_at = previous.placed.find(id) else previous.placed.size
     if was_at > furthest {
-      kept.push(id)
+      if previous.has(id) { kept.push(id) }
       furthest = was_at
     }
   }
 
-  kept
+  // Someone who is newly placed overtakes the whole alphabetical group.
+  if furthest == previous.placed.size { return kept }
+  kept + next.alphabetical.filter(id => previous.alphabetical.has(id))
 }
 
-// Whether they're on both lists, and everyone who's now ahead of them already was.
-spec fn keeps_place(previous: [PersonId], next: [PersonId], id: PersonId) -> Bool {
-  previous.has(id) and next.has(id) and every ahead in next[..position_in(next, id)] {
-    position_in(previous, ahead) < position_in(previous, id)
-  }
+// Whether they're on both lists, are still placed if they were, and everyone who's now ahead of
+// them already was.
+spec fn keeps_place(previous: AuthorList, next: AuthorList, id: PersonId) -> Bool {
+  previous.has(id)
+    and next.has(id)
+    and (next.placed.has(id) or not previous.placed.has(id))
+    and every ahead in next.placed[..rank(next, id)] { rank(previous, ahead) < rank(previous, id) }
 }
 
-proof fn is_no_further_down(previous: [PersonId], next: [PersonId], id: PersonId) {
-  require keeps_place(previous, next, id), next.all_distinct(other => other)
-  claim position_in(next, id) <= position_in(previous, id)
+// Everyone who isn't placed ties for last.
+spec fn rank(list: AuthorList, id: PersonId) -> Int { position_in(list.placed, id) }
 
-  ahead = next[..position_in(next, id)]
-  pigeonhole_in_range(ahead, other => position_in(previous, other), 0, position_in(previous, id))
+proof fn is_no_further_down(previous: AuthorList, next: AuthorList, id: PersonId) {
+  require keeps_place(previous, next, id)
+  claim rank(next, id) <= rank(previous, id)
+
+  ahead = next.placed[..rank(next, id)]
+  pigeonhole_in_range(ahead, other => rank(previous, other), 0, rank(previous, id))
 }

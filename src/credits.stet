@@ -19,7 +19,7 @@ pub data Credits is Json {
   funding: List<funding.Credit>,
 }
 
-// `listed` is in the lead's order. It has someone twice if two of its people have been merged.
+// `listed` is in the order to show, and may have someone twice.
 pub fn build(listed: [Profile]) -> Credits {
   proved require team.are_consistent(listed)
   claim describe(result, first_appearances(listed))

@@ -7,7 +7,7 @@ import server/http { Created }
 import server/row
 import server/verbs { Verbs }
 import ./access { Administrator, Lead, Member }
-import ./appearances { first_appearances }
+import ./author_lists { AuthorList }
 import ./confirmations
 import ./lines { Title }
 import ./papers
@@ -39,55 +39,60 @@ fn set_title(lead: Lead, edit tx: Tx, new: NewTitle) {
   tx.must_change("update {draft} set title = {new.title}")
 }
 
-data NewAuthors is Json { person_ids: List<PersonId> }
-data Authorship is Row { paper_id: PaperId, position: Int, person_id: PersonId }
+data NewAuthors is Json { person_ids: List<PersonId>, alphabetical_ids: List<PersonId> = [] }
+
+data Authorship is Row {
+  paper_id: PaperId,
+  position: Int,
+  person_id: PersonId,
+  is_alphabetical: Bool,
+}
 
 fn set_authors(lead: Lead, edit tx: Tx, new: NewAuthors) {
-  known = tx.all<access.PersonKey>(
-    "select id, current_id from {access.people()} where id = any({new.person_ids})"
-  )
+  sent = new.person_ids + new.alphabetical_ids
+  known =
+    tx.all<access.PersonKey>("select id, current_id from {access.people()} where id = any({sent})")
   current = Map.of(known, key => (key.id, key.current_id))
-  ids = first_appearances(new.person_ids.map(id => current.get(id) else id))
+  authors = AuthorList(
+    placed: new.person_ids.map(id => current.get(id) else id),
+    alphabetical: new.alphabetical_ids.map(id => current.get(id) else id),
+  )
   error.check(
-    ids.size <= max_authors,
+    authors.everyone().size <= max_authors,
     "A paper may have up to {max_authors} authors.",
     code: "too_many",
   )
-  error.check(
-    new.person_ids.all(id => current.has(id)),
-    "There's no such person.",
-    code: "unknown_person",
-  )
-  error.check(ids.has(lead.id), "The lead has to be an author.", code: "lead_not_listed")
+  error.check(sent.all(id => current.has(id)), "There's no such person.", code: "unknown_person")
+  error.check(authors.has(lead.id), "The lead has to be an author.", code: "lead_not_listed")
 
-  replace_authors(lead, edit tx, ids)
+  replace_authors(lead, edit tx, authors)
 }
 
-fn replace_authors(lead: Lead, edit tx: Tx, ids: [PersonId]) {
-  proved require ids.all_distinct(id => id)
-
+fn replace_authors(lead: Lead, edit tx: Tx, authors: AuthorList) {
   // The new list is compared with the one that it replaces.
   claim before papers.listed_authors(_, _) { store_authors never called }
   claim before access.end_confirmations(by, _, keeping) {
     by.paper == lead.paper
       and last papers.listed_authors(_, lead.paper) returned listed
-      and keeping == confirmations.not_overtaken(listed, ids)
+      and keeping == confirmations.not_overtaken(listed, authors)
   }
 
   claim if succeeds {
-    store_authors(ids: ids) returned _ and access.end_confirmations returned _
+    store_authors(authors: authors) returned _ and access.end_confirmations returned _
   }
 
   previous = papers.listed_authors(edit tx, lead.paper)
-  store_authors(lead, edit tx, ids)
-  access.end_confirmations(lead, edit tx, keeping: confirmations.not_overtaken(previous, ids))
+  store_authors(lead, edit tx, authors)
+  access.end_confirmations(lead, edit tx, keeping: confirmations.not_overtaken(previous, authors))
 }
 
-fn store_authors(lead: Lead, edit tx: Tx, ids: [PersonId]) {
+fn store_authors(lead: Lead, edit tx: Tx, authors: AuthorList) {
+  ids = authors.everyone()
   rows = access.authorships_to_edit(lead, edit tx)
   tx.execute("delete from {rows}")
   _ = tx.insert_all(rows, List.filled_by(ids.size, position => {
-    Authorship { paper_id: lead.paper, position, person_id: ids[position] }
+    is_alphabetical = position >= authors.placed.size
+    Authorship { paper_id: lead.paper, position, person_id: ids[position], is_alphabetical }
   }))
 }
 

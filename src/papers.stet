@@ -10,8 +10,10 @@ import server/owned
 import server/row
 import server/verbs { Verbs }
 import ./access { Insider }
+import ./author_lists { AuthorList }
 import ./confirmations
 import ./credits { Credits }
+import ./lineups { Lineup }
 import ./profiles
 import ./team { PaperId, Person, PersonId }
 import ./wording { Wording }
@@ -83,6 +85,7 @@ fn with_duplicates(person: PersonId) -> sql.Rows<access.People> {
 data Paper is Json {
   summary: format.Flat<Summary>,
   credits: Credits,
+  alphabetical_from: Int?,
   text: Wording,
   missing_confirmations: List<Person>,
 }
@@ -92,13 +95,15 @@ fn show(_: Insider, edit tx: Tx, id: PaperId) -> Paper {
     last find_summary(_, id) returned summary
       and result.summary == format.Flat(summary)
       and match summary.status {
-        :submitted => last submitted_credits(_, id) returned some(stored)
-          and result.credits == stored
+        :submitted => last submitted_lineup(_, id) returned some(stored)
+          and result.credits == stored.credits
+          and result.alphabetical_from == stored.alphabetical_from
           and result.missing_confirmations.is_empty()
-        :draft => last rebuild_credits(_, id) returned rebuilt
-          and result.credits == rebuilt
+        :draft => last rebuild_lineup(_, id) returned rebuilt
+          and result.credits == rebuilt.credits
+          and result.alphabetical_from == rebuilt.alphabetical_from
           and last confirmations.load(_, id) returned confirmed
-          and result.missing_confirmations == confirmations.missing(rebuilt, confirmed)
+          and result.missing_confirmations == confirmations.missing(rebuilt.credits, confirmed)
       }
   }
 
@@ -106,18 +111,19 @@ fn show(_: Insider, edit tx: Tx, id: PaperId) -> Paper {
 
   summary = find_summary(edit tx, id)
   (shown, missing_confirmations) = match summary.status {
-    :submitted => (row.required(submitted_credits(edit tx, id)), List<Person>())
+    :submitted => (row.required(submitted_lineup(edit tx, id)), List<Person>())
     :draft => {
-      rebuilt = rebuild_credits(edit tx, id)
-      missing = confirmations.missing(rebuilt, confirmations.load(edit tx, id))
+      rebuilt = rebuild_lineup(edit tx, id)
+      missing = confirmations.missing(rebuilt.credits, confirmations.load(edit tx, id))
       (rebuilt, missing)
     }
   }
 
   Paper {
     summary: format.Flat(summary),
-    text: wording.of(shown),
-    credits: shown,
+    text: wording.of(shown.credits),
+    credits: shown.credits,
+    alphabetical_from: shown.alphabetical_from,
     missing_confirmations,
   }
 }
@@ -126,28 +132,37 @@ fn find_summary(edit tx: Tx, id: PaperId) -> Summary {
   error.found(tx.find<Summary>(summaries(), id))
 }
 
-pub fn submitted_credits(edit tx: Tx, id: PaperId) -> Credits? {
-  stored = try tx.one<json.AsText<Credits>>(
-    "select credits from {access.submissions()} where paper_id = {id}"
+data Submission is Row { credits: json.AsText<Credits>, alphabetical_from: Int? }
+
+pub fn submitted_lineup(edit tx: Tx, id: PaperId) -> Lineup? {
+  stored = try tx.one<Submission>(
+    "select credits, alphabetical_from from {access.submissions()} where paper_id = {id}"
   )
-  stored.value
+  Lineup { credits: stored.credits.value, alphabetical_from: stored.alphabetical_from }
 }
 
-pub fn rebuild_credits(edit tx: Tx, id: PaperId) -> Credits {
+pub fn rebuild_lineup(edit tx: Tx, id: PaperId) -> Lineup {
   claim if succeeds {
     last listed_authors(_, id) returned listed
-      and last profiles.load(_, listed) returned people
-      and result == credits.build(people)
+      and last profiles.load(_, listed.everyone()) returned people
+      and result == lineups.build(people[..listed.placed.size], people[listed.placed.size..])
   }
 
   listed = listed_authors(edit tx, id)
-  credits.build(profiles.load(edit tx, listed))
+  people = profiles.load(edit tx, listed.everyone())
+  lineups.build(people[..listed.placed.size], people[listed.placed.size..])
 }
 
-// Follows merges, so it has someone twice if both they and their duplicate were listed.
-pub fn listed_authors(edit tx: Tx, id: PaperId) -> List<PersonId> {
-  tx.all<PersonId>("""
-    select person.current_id from {access.authorships()}
+data Listed is Row { id: PersonId, is_alphabetical: Bool }
+
+// Follows merges, so every id is a current one.
+pub fn listed_authors(edit tx: Tx, id: PaperId) -> AuthorList {
+  rows = tx.all<Listed>("""
+    select person.current_id as id, is_alphabetical from {access.authorships()}
     join {access.people()} on person.id = person_id where paper_id = {id} order by position
     """)
+  AuthorList(
+    placed: rows.filter(author => not author.is_alphabetical).map(author => author.id),
+    alphabetical: rows.filter(author => author.is_alphabetical).map(author => author.id),
+  )
 }

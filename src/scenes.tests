@@ -79,10 +79,19 @@ pub fn merge(kind: Str, duplicate: Int, into: Int) -> Reply {
 
 pub fn authors_json(ids: [Int]) -> Text { json.object().put("person_ids", ids).finish() }
 
+pub fn groups_json(placed: [Int], alphabetical: [Int]) -> Text {
+  json.object().put("person_ids", placed).put("alphabetical_ids", alphabetical).finish()
+}
+
 pub fn lead_json(id: Int) -> Text { json.object().put("person_id", id).finish() }
 
 pub fn Colleague.set_authors(self, paper: Str, authors: [Colleague]) {
   body = authors_json(authors.map(author => author.id))
+  expect @client.put("{paper}/authors", body).status() == 204
+}
+
+pub fn Colleague.set_groups(self, paper: Str, placed: [Colleague], alphabetical: [Colleague]) {
+  body = groups_json(placed.map(author => author.id), alphabetical.map(author => author.id))
   expect @client.put("{paper}/authors", body).status() == 204
 }
 

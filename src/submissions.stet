@@ -7,6 +7,7 @@ import server/verbs { Verbs }
 import ./access { Author, Lead }
 import ./confirmations
 import ./credits { Credits }
+import ./lineups { Lineup }
 import ./papers
 import ./sent_names { SentName }
 import ./team { PaperId }
@@ -22,7 +23,7 @@ fn submit(lead: Lead, edit tx: Tx) {
   // What's stored is this draft's credits, all of whose authors have confirmed.
   claim before store(by, _, stored) {
     by.paper == lead.paper
-      and last papers.rebuild_credits(_, lead.paper) returned draft
+      and last papers.rebuild_lineup(_, lead.paper) returned draft
       and stored == draft
       and is_confirmed(lead.paper)
   }
@@ -30,8 +31,8 @@ fn submit(lead: Lead, edit tx: Tx) {
   claim store called or not is_confirmed(lead.paper)
   claim if succeeds { store returned _ }
 
-  final = papers.rebuild_credits(edit tx, lead.paper)
-  if not confirmations.missing(final, confirmations.load(edit tx, lead.paper)).is_empty() {
+  final = papers.rebuild_lineup(edit tx, lead.paper)
+  if not confirmations.missing(final.credits, confirmations.load(edit tx, lead.paper)).is_empty() {
     fail error.conflict("Some authors haven't confirmed the paper.", code: "unconfirmed")
   }
 
@@ -39,32 +40,32 @@ fn submit(lead: Lead, edit tx: Tx) {
 }
 
 spec fn is_confirmed(paper: PaperId) -> Bool {
-  last papers.rebuild_credits(_, paper) returned draft
+  last papers.rebuild_lineup(_, paper) returned draft
     and last confirmations.load(_, paper) returned confirmed
-    and every author in draft.authors { confirmed.has(author.person_id) }
+    and every author in draft.credits.authors { confirmed.has(author.person_id) }
 }
 
-fn store(lead: Lead, edit tx: Tx, final: Credits) {
+fn store(lead: Lead, edit tx: Tx, final: Lineup) {
   rows = access.submission_to_add(lead, edit tx)
   tx.execute("""
-    insert into {rows} (paper_id, credits)
-    values ({lead.paper}, {json.AsText(final)})
+    insert into {rows} (paper_id, credits, alphabetical_from)
+    values ({lead.paper}, {json.AsText(final.credits)}, {final.alphabetical_from})
     """)
 }
 
 fn correct_name(author: Author, edit tx: Tx, sent: SentName) {
   claim before store_correction(by, _, stored) {
     by.paper == author.paper
-      and last papers.submitted_credits(_, author.paper) returned some(submitted)
-      and credits.only_renames(submitted, stored, author.ids, sent.name())
+      and last papers.submitted_lineup(_, author.paper) returned some(submitted)
+      and credits.only_renames(submitted.credits, stored, author.ids, sent.name())
   }
 
-  claim store_correction called or not papers.submitted_credits returned some(_)
+  claim store_correction called or not papers.submitted_lineup returned some(_)
   claim if succeeds { store_correction returned _ }
 
-  current = papers.submitted_credits(edit tx, author.paper)
+  current = papers.submitted_lineup(edit tx, author.paper)
     else fail error.conflict("A draft takes your name from your profile.", code: "not_submitted")
-  store_correction(author, edit tx, current.with_corrected_name(author.ids, sent.name()))
+  store_correction(author, edit tx, current.credits.with_corrected_name(author.ids, sent.name()))
 }
 
 fn store_correction(author: Author, edit tx: Tx, corrected: Credits) {
