@@ -4,6 +4,7 @@ import keys
 import random
 import server/scenarios
 import ./credits { Credits }
+import ./lineups { Lineup }
 import ./plain_credits { once_each }
 import ./scenes { Colleague, add_institution, add_member, admin, merge, start_paper, with_server }
 import ./team { Grant, Institution, InstitutionId, Name, Person, PersonId, Profile }
@@ -15,6 +16,7 @@ with Keys, keys.KeyChecks = scenes.test_keys()
 // There are few of each, so that they often clash.
 const given_names: List<Text> = ["Jane", "John", "J.", "Ann", ""]
 const family_names: List<Text> = ["Smith", "SMITH", "Sato", "Lee"]
+const sort_names: List<Text> = ["", "Abel", "lee", "Sat", "Zorn"]
 const institution_names: List<Text> = ["JPL", "GFZ", "NASA"]
 const addresses: List<Text> = ["", "Potsdam"]
 const titles: List<Text> = ["Gravity", "gravity", "Ice"]
@@ -29,17 +31,20 @@ data ModelPerson {
   ids: List<Int>,
   colleague: Colleague,
   name: Name,
+  sort_as: Text = "",
   institutions: List<Int> = [],
   grants: List<ModelGrant> = [],
 }
 
+// `authors` has everyone, in no order.
 data ModelPaper {
   path: Text,
   title: Text = "Gravity",
   lead: Int,
   authors: List<Int>,
+  placed: List<Int>,
   confirmed: List<Int> = [],
-  submitted: Credits? = none,
+  submitted: Lineup? = none,
 }
 
 data Model {
@@ -113,7 +118,14 @@ fn Model.edit_institution(edit self) {
 fn Model.rename(edit self, id: Int) {
   name = any_name(edit @rng)
   @editor_of(id).rename(name.given, name.family)
+  if name.family != @people[id].name.family { @people[id].sort_as = "" }
   @people[id].name = name
+}
+
+fn Model.set_sort_name(edit self, id: Int) {
+  sort_as = one_of(edit @rng, sort_names)
+  @editor_of(id).set_sort_name(sort_as)
+  @people[id].sort_as = sort_as
 }
 
 fn Model.set_affiliations(edit self, id: Int) {
@@ -151,6 +163,7 @@ fn Model.merge_people(edit self) {
   kept.grants = once_each(kept.grants + gone.grants)
   for edit paper in @papers {
     paper.authors = merged(paper.authors, duplicate, into)
+    paper.placed = merged(paper.placed, duplicate, into)
     paper.confirmed = merged(paper.confirmed, duplicate, into)
     if paper.lead == duplicate { paper.lead = into }
   }
@@ -175,7 +188,8 @@ fn Model.merge_institutions(edit self) {
 fn Model.start_paper(edit self, size: Size) {
   authors = pick(edit @rng, @people.keys(), size)
   path = start_paper(authors.map(id => @people[id].colleague))
-  @papers.push(ModelPaper { path, lead: authors[0], authors })
+  @papers.push(ModelPaper { path, lead: authors[0], authors, placed: authors })
+  if @rng.below(3) > 0 { @set_authors(@papers.size - 1) }
 }
 
 fn ModelPaper.unless_submitted(self, status: Int) -> Int {
@@ -183,21 +197,39 @@ fn ModelPaper.unless_submitted(self, status: Int) -> Int {
 }
 
 fn Model.set_authors(edit self, at: Size) {
-  lead = @papers[at].lead
-  var chosen = some_of(edit @rng, @people.keys(), 5) + [lead]
+  var chosen = some_of(edit @rng, @people.keys(), 5) + [@papers[at].lead]
   @rng.shuffle(edit chosen)
-  body = scenes.authors_json(chosen.map(id => @any_id_of_person(id)))
-
-  edit paper = @papers[at]
-  status = @people[lead].colleague.client.put("{paper.path}/authors", body).status()
-  expect status == paper.unless_submitted(204)
-  if status != 204 { return }
-  shown = replace(edit paper.authors, once_each(chosen))
-  paper.confirmed.retain(id => chosen.has(id) and ahead_of(id, shown).has_all(ahead_of(id, chosen)))
+  split = @rng.below(chosen.size + 1)
+  @send_authors(at, chosen[..split], chosen[split..])
 }
 
-fn ahead_of(id: Int, authors: [Int]) -> Set<Int> {
-  Set.of(authors[..authors.find(id) else panic("only an author has confirmed")])
+// A wholly new list would seldom leave a confirmation standing, so this makes a small change to one
+// that everyone has confirmed.
+fn Model.regroup(edit self, at: Size) {
+  paper = copy @papers[at]
+  for id in paper.authors { @papers[at].confirm(@people[id].colleague) }
+  unplaced = some_of(edit @rng, paper.placed, 1)
+  placed = paper.placed.filter(id => not unplaced.has(id)) + some_of(edit @rng, @people.keys(), 2)
+  alphabetical = paper.authors + some_of(edit @rng, @people.keys(), 1)
+  @send_authors(at, placed, alphabetical)
+}
+
+fn Model.send_authors(edit self, at: Size, placed: [Int], alphabetical: [Int]) {
+  placed_ids = placed.map(id => @any_id_of_person(id))
+  body = scenes.groups_json(placed_ids, alphabetical.map(id => @any_id_of_person(id)))
+
+  edit paper = @papers[at]
+  status = @people[paper.lead].colleague.client.put("{paper.path}/authors", body).status()
+  expect status == paper.unless_submitted(204)
+  if status != 204 { return }
+  was_placed = replace(edit paper.placed, once_each(placed))
+  paper.authors = once_each(placed + alphabetical)
+  paper.confirmed.retain(id => placed.has(id) or (alphabetical.has(id) and not was_placed.has(id)))
+  paper.confirmed.retain(id => ahead_of(id, was_placed).has_all(ahead_of(id, placed)))
+}
+
+fn ahead_of(id: Int, placed: [Int]) -> Set<Int> {
+  if placed.find(id) is some(at) { Set.of(placed[..at]) } else { Set.of(placed) }
 }
 
 fn ModelPaper.set_title(edit self, who: Colleague, title: Str) {
@@ -234,7 +266,7 @@ fn Model.submit(edit self, at: Size, id: Int) {
     == if id != paper.lead { 403 } else if is_confirmed { paper.unless_submitted(204) } else { 409 }
   if status != 204 { return }
 
-  @papers[at].submitted = @credits_of(paper)
+  @papers[at].submitted = @lineup_of(paper)
   @start_paper(5)  // so that there are always two drafts
 }
 
@@ -256,7 +288,8 @@ fn Model.correct_name(edit self, at: Size, id: Int) {
   expect status
     == if not paper.authors.has(id) { 403 } else if paper.submitted is none { 409 } else { 204 }
 
-  edit stored = paper.submitted else return
+  edit submitted = paper.submitted else return
+  edit stored = submitted.credits
   own = stored.authors.map(author => person.ids.has(Int(author.person_id)))
   everyone =
     List.filled_by(own.size, entry => if own[entry] { name } else { stored.authors[entry].name })
@@ -271,7 +304,7 @@ fn Model.step(edit self) {
   id = one_of(edit @rng, @people.keys())
   who = copy @people[id].colleague
   at = @rng.below(@papers.size)
-  match @rng.below(28) {
+  match @rng.below(33) {
     0 | 1 => @merge_people()
     2 | 3 => @merge_institutions()
     4 => @add_person()
@@ -293,6 +326,8 @@ fn Model.step(edit self) {
     17 | 18 => @papers[at].confirm(who)
     19 => @submit(at, id)
     20..=22 => @confirm_and_submit(at)
+    23 | 24 => @set_sort_name(id)
+    25..=27 => @regroup(at)
     else => @correct_name(at, id)
   }
 }
@@ -309,6 +344,7 @@ fn Model.profile(self, id: Int) -> Profile {
   Profile {
     id: PersonId(id),
     name: person.name,
+    sort_as: person.sort_as,
     affiliations: person.institutions.map(institution => @institution(institution)),
     grants: person.grants.map(grant => Grant {
       funder: @institution(grant.funder),
@@ -317,8 +353,25 @@ fn Model.profile(self, id: Int) -> Profile {
   }
 }
 
-fn Model.credits_of(self, paper: ModelPaper) -> Credits {
-  paper.submitted else plain_credits.credits_of(paper.authors.map(id => @profile(id)))
+// The model's names are ASCII, and a space sorts before any of their letters.
+fn Model.index_entry(self, id: Int) -> Text {
+  person = @people[id]
+  family = if person.sort_as == "" { "{person.name.family}" } else { "{person.sort_as}" }
+  "{family} {person.name.given} {id.zero_pad(4)}".replace(".", "").lower_ascii()
+}
+
+fn Model.order_of(self, paper: ModelPaper) -> List<Int> {
+  others = paper.authors.filter(id => not paper.placed.has(id))
+  paper.placed + others.sorted_by(id => @index_entry(id))
+}
+
+fn Model.lineup_of(self, paper: ModelPaper) -> Lineup {
+  if paper.submitted is some(stored) { return stored }
+  order = @order_of(paper)
+  Lineup {
+    credits: plain_credits.credits_of(order.map(id => @profile(id))),
+    alphabetical_from: order.find_where(id => not paper.placed.has(id)).map(at => at + 1),
+  }
 }
 
 data ShownPaper is json.Json {
@@ -326,19 +379,21 @@ data ShownPaper is json.Json {
   lead_id: Int,
   status: Text,
   credits: Credits,
+  alphabetical_from: Int?,
   text: Wording,
   missing_confirmations: List<Person>,
 }
 
 fn Model.compare_paper(self, paper: ModelPaper) {
-  expected = @credits_of(paper)
-  missing = paper.authors.filter(id => not paper.confirmed.has(id))
+  expected = @lineup_of(paper)
+  missing = @order_of(paper).filter(id => not paper.confirmed.has(id))
   expect json.decode<ShownPaper>(admin().get(paper.path).body) == ShownPaper {
     title: paper.title,
     lead_id: paper.lead,
     status: if paper.submitted is none { "draft" } else { "submitted" },
-    text: plain_credits.text_of(expected),
-    credits: expected,
+    text: plain_credits.text_of(expected.credits),
+    credits: expected.credits,
+    alphabetical_from: expected.alphabetical_from,
     missing_confirmations: missing.map(id => Person { id: PersonId(id), name: @people[id].name }),
   }
 }

@@ -75,3 +75,31 @@ test "a new order that races a submission either stops it or is refused" {
     expect statuses.sorted() == [204, 409]
   })
 }
+
+test "taking away a place during a submission either stops it or is refused" {
+  with_server(() => {
+    (ann, bo) = (add_member("Ann", "Lee"), add_member("Bo", "Kim"))
+    (paper, groups) = (confirmed_paper([ann, bo]), scenes.groups_json([ann.id], [bo.id]))
+    statuses = at_once(at => {
+      if at == 0 { ann.submit(paper) } else { ann.client.put("{paper}/authors", groups).status() }
+    })
+
+    expect statuses.sorted() == [204, 409]
+  })
+}
+
+test "a submission that races a merge has its order and its groups from the same moment" {
+  with_server(() => {
+    (ann, twin) = (add_member("Ann", "Lee"), add_member("Ann", "Li"))
+    (bo, paper) = (add_member("Bo", "Kim"), start_paper([ann]))
+    ann.set_groups(paper, [twin, ann], [bo])
+    for author in [ann, twin, bo] { expect author.confirm(paper) == 204 }
+    statuses = at_once(at => {
+      if at == 0 { merge("people", twin.id, ann.id).status() } else { ann.submit(paper) }
+    })
+
+    expect statuses == [204, 204]
+    shown = "{byline(paper)}, from {admin().get(paper).int_at("alphabetical_from")}"
+    expect shown is "A. Lee and B. Kim, from 2" | "A. Li, A. Lee and B. Kim, from 3"
+  })
+}
