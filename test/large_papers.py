@@ -106,6 +106,27 @@ def edit_after_confirming(team):
     assert missing() == order
 
 
+def submit_by_alphabet(team):
+    paper, lead = confirmed_paper(team), team[0]
+    ids = [member.id for member in team]
+
+    def set_sort_name(n):
+        # No character has a longer plain form than this one's 18.
+        sort_as = "\ufdfa" * 195 + f"{len(team) - n:05}"
+        team[n].call("PUT", f"/people/{ids[n]}/sort-name", {"sort_as": sort_as})
+
+    at_once(set_sort_name, range(len(team)))
+    groups = {"person_ids": ids[:1], "alphabetical_ids": ids}
+    timed("regroup", lambda: lead.call("PUT", f"{paper}/authors", groups))
+    draft = timed("read by alphabet", lambda: lead.call("GET", paper))
+    assert [person["id"] for person in draft["missing_confirmations"]] == ids[:0:-1]
+
+    at_once(lambda member: member.call("PUT", f"{paper}/confirmation"), team)
+    timed("submit by alphabet", lambda: lead.call("POST", f"{paper}/submission"))
+    submitted = lead.call("GET", paper)
+    assert (submitted["credits"], submitted["alphabetical_from"]) == (draft["credits"], 2)
+
+
 def largest_paper():
     institutions = at_once(lambda n: add_institution(longest_line(n)), range(10_000))
 
@@ -116,6 +137,7 @@ def largest_paper():
 
     team = at_once(add_member, range(500))
     edit_after_confirming(team)
+    submit_by_alphabet(team)
     paper, lead = confirmed_paper(team), team[0]
     call(ADMIN, "POST", f"/institutions/{institutions[0]}/merge", {"into": institutions[-1]})
 
