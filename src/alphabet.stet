@@ -3,8 +3,26 @@ import unicode
 import ./lines
 import ./team { Profile }
 
+pub fn sorted(people: [Profile]) -> List<Profile> {
+  claim is_permutation(result, people)
+  claim every later in 0..result.size {
+    every earlier in 0..later {
+      result[earlier].id == result[later].id or sort_key(result[earlier]) < sort_key(result[later])
+    }
+  }
+
+  in_order = people.sorted_by(sort_key)
+  prove every later in 0..in_order.size {
+    every earlier in 0..later { sort_key(in_order[earlier]) <= sort_key(in_order[later]) }
+  }
+
+  in_order
+}
+
 // Texts compare by code point, and one that begins another goes first.
 pub fn sort_key(person: Profile) -> (Text, Text, Int) {
+  claim result.2 == Int(person.id)  // So two people never tie.
+
   family: Str = if person.sort_as.is_empty() { person.name.family } else { person.sort_as }
   (plain_letters(family), plain_letters(person.name.given), Int(person.id))
 }

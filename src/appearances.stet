@@ -38,6 +38,30 @@ pub proof fn same_by_key<T: Exact, K: Exact>(firsts: [T], items: [T], key: fn(T)
   }
 }
 
+// The first appearances of two joined lists are those of the front one, and then the rest in the
+// order of the back one.
+pub proof fn of_joined<T: Exact>(firsts: [T], front: [T], back: [T], split: Int) {
+  require are_first_appearances(firsts, front + back)
+  require split == (firsts.find_where(first => not front.has(first)) else firsts.size)
+  claim are_first_appearances(firsts[..split], front)
+  claim every later in split..firsts.size {
+    every earlier in split..later {
+      position_in(back, firsts[earlier]) < position_in(back, firsts[later])
+    }
+  }
+
+  prove every first in firsts {
+    position_in(front + back, first)
+      == if front.has(first) {
+        position_in(front, first)
+      } else {
+        front.size + position_in(back, first)
+      }
+  }
+
+  prove every at in split..firsts.size { not front.has(firsts[at]) }
+}
+
 spec fn follow_order_of<T: Exact>(firsts: [T], items: [T]) -> Bool {
   every later in 0..firsts.size {
     every earlier in 0..later {

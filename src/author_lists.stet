@@ -24,7 +24,7 @@ pub fn AuthorList.new(placed: [PersonId], alphabetical: [PersonId]) -> AuthorLis
 }
 
 pub fn AuthorList.everyone(self) -> List<PersonId> {
-  claim result == @placed + @alphabetical
+  claim result[..@placed.size] == @placed and result[@placed.size..] == @alphabetical
 
   @placed + @alphabetical
 }

@@ -74,6 +74,11 @@ pub fn not_overtaken(previous: AuthorList, next: AuthorList) -> List<PersonId> {
     is_no_further_down(previous, next, id)
   }
 
+  // Adding or removing alphabetical authors ends nobody else's confirmation.
+  claim if next.placed == previous.placed {
+    every id: PersonId { result.has(id) == (previous.has(id) and next.has(id)) }
+  }
+
   // `furthest` is the furthest down that anyone so far used to be.
   var kept = List<PersonId>(), furthest = -1
   for at, id in next.placed {
