@@ -58,8 +58,6 @@ pub proof fn of_joined<T: Exact>(firsts: [T], front: [T], back: [T], split: Int)
         front.size + position_in(back, first)
       }
   }
-
-  prove every at in split..firsts.size { not front.has(firsts[at]) }
 }
 
 spec fn follow_order_of<T: Exact>(firsts: [T], items: [T]) -> Bool {
