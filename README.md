@@ -1,6 +1,6 @@
 # Mission paper author lists
 
-An HTTP service on Postgres that keeps the credits of a science team's papers. Members maintain their names, affiliations and grants, and confirm each paper. Lead authors choose the order, and an administrator merges duplicates. A draft's credits follow every edit and merge, and an author confirms it again if the lead changes its title or puts someone new ahead of them. A submitted paper keeps its own.
+An HTTP service on Postgres that keeps the credits of a science team's papers. Members maintain their names, affiliations and grants, and confirm each paper. Lead authors choose who goes first, the rest follow by alphabet, and an administrator merges duplicates. A draft's credits follow every edit and merge, and an author confirms it again if the lead changes its title, takes away their place or places someone new ahead of them. A submitted paper keeps its own.
 
 ## Running it
 
@@ -44,6 +44,7 @@ The last reply has the paper's `title`, `lead_id` and `status`, its `credits` as
 | `POST /people` | administrator | `given`, `family` |
 | `POST /people/:id/token` | administrator | |
 | `PUT /people/:id/name` | that member, administrator | `given`, `family` |
+| `PUT /people/:id/sort-name` | that member, administrator | `sort_as`, empty to clear it |
 | `PUT /people/:id/affiliations` | that member, administrator | `institution_ids`, up to 20 |
 | `PUT /people/:id/grants` | that member, administrator | `grants`, up to 20 |
 | `POST /institutions` | anyone signed in | `name`, optional `address` |
@@ -51,7 +52,7 @@ The last reply has the paper's `title`, `lead_id` and `status`, its `credits` as
 | `POST /people/:id/merge`, `/institutions/:id/merge` | administrator | `into`, the id to keep |
 | `POST /papers` | any member, who then leads it | `title` |
 | `PUT /papers/:id/title` | lead | `title` |
-| `PUT /papers/:id/authors` | lead | `person_ids` in order, up to 500 |
+| `PUT /papers/:id/authors` | lead | `person_ids` in order, optional `alphabetical_ids`, up to 500 in all |
 | `PUT /papers/:id/lead` | administrator | `person_id` |
 | `PUT` or `DELETE /papers/:id/confirmation` | each author | |
 | `POST /papers/:id/submission` | lead | |
@@ -71,6 +72,19 @@ These checks skip invisible characters, take any kind of space for a space, and 
 
 That's the whole rule, and it can't tell every false name from a true one: "Fry & A. Ghost" passes, as does an "and" with a Cyrillic "а". Nobody approves a name or a correction, and institutions and award numbers are printed as typed.
 
+## Author order
+
+A draft lists its *placed* authors, `person_ids`, as the lead gave them, and then the *alphabetical* ones, `alphabetical_ids`. Either list may be empty, and someone in both is placed. `GET /papers/:id` gives `alphabetical_from`, the first alphabetical author's position, counted from one, or leaves it out if there's none. A draft re-sorts itself after every edit and merge, and submitting fixes the order and `alphabetical_from`.
+
+Alphabetical authors go by family name, then given name, then the lower current id:
+- Only visible letters and digits are compared, in their plain forms (Unicode's NFKD), in small letters and without accents.
+- ø, ł, đ, ı, ß, æ and œ count as o, l, d, i, ss, ae and oe.
+- What's left goes by code point, and a name that begins another goes first.
+
+That's no language's own alphabet. "Østby" is under O, "Müller" isn't "Mueller", "van Dijk" is under V, and other scripts come after Z.
+
+So a member may set a sort name, such as "Dijk", which replaces their family name in sorting and is never printed. It has to pass the rule for a family name. `GET /people/:id` shows it as `sort_as`, empty if there's none, and any change to the profile's family name clears it. Nobody approves a sort name, so a member can move to the front of the alphabetical group, and that ends no confirmation.
+
 ## What's checked
 
 **Proved,** whatever rows the database returns. The numbers are those of the rules in NOTES.md.
@@ -78,19 +92,20 @@ That's the whole rule, and it can't tell every false name from a true one: "Fry 
 | Rule | What's proved | Where the proof stops |
 |-|-|-|
 | 1 | A draft's affiliations are numbered from one in order of first appearance, with no gaps or unused entries, and no institution's id twice. An author's marks point to exactly their institutions, in their order, and never repeat. | Finding the institution that a duplicate was merged into is only tested. |
-| 2 | Each person's id is on a draft once, in the earliest of its positions. Nobody else is lost or reordered. | Finding the person that a duplicate was merged into, and joining their profiles, are only tested. |
+| 2 | Each person's id is on a draft once, in the earliest of its places if it has any. Nobody else is lost or reordered. | Finding the person that a duplicate was merged into, and joining their profiles, are only tested. |
 | 3 | A draft spells a name out just when its short form fits a co-author, so two entries look alike only if the full names do. A funding credit has the first form that fits only that author, or else their position. | Making a name's three forms, and deciding which spellings look alike, are only tested. |
 | 4 | Each funder's award is credited once on a draft, to all who hold it and to nobody else. They're named once each, in the author list's order. | Following a funder's merge is only tested. |
-| 5 | Submitting stores that draft's credits. A submitted paper shows its stored credits, and a draft those that were rebuilt for the request. A correction gives the caller's entries the new name, printed as a draft would print it, and changes nothing else. | Telling whether a paper is submitted, saving and reading its credits, and finding the caller's ids are only tested. |
-| 6 | The missing confirmations are exactly the authors who haven't confirmed, once each and in order. Submitting tries to store the credits just when there are none. A new author list asks to end every confirmation but those of the authors who are on both lists with nobody new ahead of them, and none of those has moved down. | Finding and deleting confirmations, reading the previous list, and telling whether a title is new are only tested. |
+| 5, 10 | Submitting stores that draft's credits, in their order, and its `alphabetical_from`. A submitted paper shows what was stored, and a draft what was rebuilt for the request. A correction gives the caller's entries the new name, printed as a draft would print it, and changes nothing else. | Telling whether a paper is submitted, saving and reading its credits, and finding the caller's ids are only tested. |
+| 6 | The missing confirmations are exactly the authors who haven't confirmed, once each and in order. Submitting tries to store the credits just when there are none. A new author list asks to end every confirmation but those of the authors who are on both lists, are still placed if they were, and have nobody new placed ahead of them. None of those has moved down, counting the alphabetical group as one position. If the placed authors and their order are the same, they're everyone who is on both lists. | Finding and deleting confirmations, reading the previous list, and telling whether a title is new are only tested. |
+| 9 | A draft's placed authors come first, in the order given, and everyone else follows once each, in the order of their sort keys. No two people tie. `alphabetical_from` is where those begin, and is left out just when there are none. | Making a sort key from a name or a sort name, and storing and reading who is placed and where, are only tested. |
 
 A paper's `text` is proved to be made from the `credits` in the same reply. No proof says that a request succeeds, rules out a panic, or says what a SQL statement does. The compiler checks that only submitting and correcting call the functions that write a submission, and that an author list is only written where it's compared with the previous one.
 
 **Checked by the database at each commit,** whichever code made the change:
-- A new submission has exactly its draft's authors, in order, and they've all confirmed.
+- A new submission has exactly its draft's authors, once each, and they've all confirmed. The placed ones come first, in order, and `alphabetical_from` is where the rest begin. The database doesn't know the alphabet.
 - A submission isn't deleted. An update of it can change only one person's name and its printed forms. The database doesn't know who asked.
 - A submitted paper's title, lead, author list and confirmations don't change.
 - A draft whose title changes is left with no confirmations.
 - A duplicate has no token, and points straight to the row that was kept.
 
-**Only tested:** all of the SQL; who may call each route (rule 7), and that each refuses a token that ended in mid-request; which names each route takes (rule 8); that nobody else's replies depend on a member's token; requests that race, or that meet an outage; the limits on lists; and the JSON and the wording of `text`. The tests compare drafts, submitted papers and their text with a plain model after each of many random changes, send generated requests to look for a 500, and run the largest paper through the built server.
+**Only tested:** all of the SQL; who may call each route (rule 7), and that each refuses a token that ended in mid-request; which names and sort names each route takes (rule 8); that nobody else's replies depend on a member's token; requests that race, or that meet an outage; the limits on lists; and the JSON and the wording of `text`. The tests compare drafts, submitted papers and their text with a plain model after each of many random changes, send generated requests to look for a 500, and run the largest paper through the built server.
