@@ -1,6 +1,7 @@
 # Notes
 
 ## Open questions
+- **Should a merged person confirm again if one half had lost its place?** Here a merge ends no confirmation. So if the lead takes away my duplicate's place, and we're then merged, the confirmation that I gave as an alphabetical author is enough.
 - **Should sorting skip the apostrophes that Unicode counts as letters?** Here U+02BC and the ʻokina are letters, as they are in the rule for names. So "OʼNeil" typed with one goes after "Owen" until its owner sets a sort name, while ' and ’ are skipped.
 
 ## Rules that must always hold
