@@ -1,8 +1,7 @@
 # Notes
 
 ## Open questions
-- **Should a merged person confirm again if one half had lost its place?** Here a merge ends no confirmation. So if the lead takes away my duplicate's place, and we're then merged, the confirmation that I gave as an alphabetical author is enough.
-- **Should sorting skip the apostrophes that Unicode counts as letters?** Here U+02BC and the ʻokina are letters, as they are in the rule for names. So "OʼNeil" typed with one goes after "Owen" until its owner sets a sort name, while ' and ’ are skipped.
+- **Should papers that were submitted before marks were sorted get the new style too?** Here they don't, because rule 5 says that a submitted paper's text never changes. So one that read "[13,6,15]" still does, and its lead still has to retype that.
 
 ## Rules that must always hold
 1. My affiliation marks point to my institutions, which are numbered from one in order of first appearance, with no gaps, repeats or unused entries.
@@ -15,6 +14,7 @@
 8. No route takes a name or a sort name that breaks README.md's rule for names.
 9. On a draft, the placed authors come first, in the lead's order, and everyone else follows once each in alphabetical order, whatever has been renamed or merged and however their ids were sent.
 10. A submitted paper's order never changes, and nor does its `alphabetical_from`.
+11. With each run written out, the marks printed after my name are exactly my `marks`, once each. No run takes in an institution that isn't mine.
 
 ## Other rules
 - Everyone who is signed in sees every profile and paper. Nothing is ever deleted but a confirmation or an entry in a list.
@@ -24,12 +24,15 @@
 - An author list prints "J. Smith", or "Jane Smith" if that's ambiguous. A funding credit tries "J.S." first, and ends with "Jane Smith (author 3)" for namesakes.
 - Case, typeface, spaces, punctuation and invisible characters don't tell two printed names apart, so even "Y. Zhou" and "Y. Z. Hou" are spelled out. Nor does the dot on a Turkish i, or a Greek or Cyrillic letter whose capital looks like another alphabet's. Accents and middle initials do, so "J. Smith" and "J. A. Smith" aren't expanded.
 - A script without capitals isn't abbreviated.
-- An author's marks are in the order of their own affiliations, so they may read [2,1]. An author may have none.
+- In `credits`, an author's `marks` has every number, in the order of their own affiliations, so the first is their main institution.
+- `text.authors` prints marks from lowest to highest, with no spaces. Each run is as long as it can be, and one of three or more is its first and last with a hyphen, as in "[1-3,5,6]". An author with no affiliation has no brackets.
+- A submitted paper keeps the style of marks that it was submitted with, even after a name correction.
 - A draft credits all of each author's current affiliations and grants.
 - A funder is an institution, and is merged as one. Two grants are the same if their funders are, and their award numbers match exactly.
 - Something that's sent twice in a list counts once, in its earlier place, even if one of the two has a merged duplicate's id.
 - `person_ids` has to be sent, even if it's empty.
 - Sorting takes plain forms before it picks out letters and digits, so "Ⅲ" counts as "iii" and "²" as "2". Every combining mark counts as an accent, and a Greek word's final "Σ" as "ς".
+- U+02BC and the ʻokina count as letters in sorting, while ' and ’ are skipped.
 - The lead has to be an author, needn't go first, and confirms like anyone else.
 - No paper is submitted with a confirmation missing. The lead can take a silent author off the list.
 - A confirmation is for the draft as it stands when the request is carried out, even if the lead has edited it since I read it.
@@ -37,7 +40,8 @@
 - A new author list ends my confirmation if it leaves me out, or has anyone ahead of me who wasn't ahead of me as the draft showed just before. On both lists, every placed author is ahead of the alphabetical ones, and those aren't ahead of one another.
 - It also ends mine if I was placed and am now alphabetical, even at the same position.
 - Undoing an edit doesn't bring a confirmation back. Nothing else ends one, not even a change of name or sort name or a merge that moves me, unless I withdraw it.
-- A merged person has the kept person's name, sort name (even if that's none) and token, and their affiliations and grants followed by the duplicate's. They lead what either led, and have confirmed what either confirmed. A merge that would overfill a profile is refused.
+- A merged person has the kept person's name, sort name (even if that's none) and token, and their affiliations and grants followed by the duplicate's. They lead what either led. A merge that would overfill a profile is refused.
+- A merged person has confirmed if either half's confirmation still stands, even if the other half had just lost its place.
 - A merge can't be undone. A duplicate's id then stands for the one that was kept, except in another merge, a new token or an institution's edit, which need the current id.
 - A submitted paper's title, lead and confirmations are fixed too, and its credits keep the ids that they were submitted with. Its `lead_id` follows a merge.
 - A submitted paper keeps both halves of a duplicate, and the merged person's name correction changes both.
