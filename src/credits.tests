@@ -22,7 +22,7 @@ const ann = Profile {
 }
 
 test "credits have each person once, with their marks and their grants" {
-  expect wording.of(build([jane, john, jane, ann])) == Wording {
+  expect wording.of(build([jane, john, jane, ann]), :in_runs) == Wording {
     authors: "Jane Smith [1,2], John Smith and A. Lee [2]",
     affiliations: ["[1] GFZ", "[2] JPL, Pasadena"],
     funding: "This work was supported by NASA (N1 to Jane Smith and A.L.; N2 to A.L.)"
@@ -31,6 +31,6 @@ test "credits have each person once, with their marks and their grants" {
 }
 
 test "someone who is listed twice isn't their own namesake" {
-  expect wording.of(build([john, john]))
+  expect wording.of(build([john, john]), :in_runs)
     == Wording { authors: "J. Smith", affiliations: [], funding: "" }
 }

@@ -256,5 +256,11 @@ pub Migrations is db.Schema {
         """,
     ),
     db_rules.drop("submitted_authors_are_the_drafts"),
+    // The default is for the papers that earlier releases submitted, whose text mustn't change.
+    db.step(
+      "add_mark_style",
+      "alter table submission add column mark_style text not null default 'as_listed'",
+    ),
+    db_rules.on_update("mark_style_is_fixed", "submission", "new.mark_style = old.mark_style"),
   ]
 }

@@ -6,7 +6,7 @@ import sql
 import server/scenarios
 import server/test_db
 import ./scenes { add_institution, add_member, admin, start_paper, with_server }
-import ./wording { Wording }
+import ./wording { MarkStyle, Wording }
 
 with scenarios
 with Keys, keys.KeyChecks = scenes.test_keys()
@@ -228,6 +228,31 @@ test "a submission that an earlier release stored reads as it did then" {
       affiliations: ["[1] JPL, Pasadena", "[2] GFZ"],
       funding: "This work was supported by JPL (J1 to A.L. and C.F.; J2 to B.K.)"
         + " and GFZ (G1 to A.L.).",
+    }
+  })
+}
+
+test "a paper that was submitted before marks were sorted keeps them as they were printed" {
+  with_server(() => {
+    (ann, bo) = (add_member("Ann", "Lee"), add_member("Bo", "Kim"))
+    (jpl, gfz, cnes) = (add_institution("JPL"), add_institution("GFZ"), add_institution("CNES"))
+    ann.set_affiliations([jpl, gfz, cnes])
+    bo.set_affiliations([cnes, jpl])
+    (earlier, later) = (scenes.confirmed_paper([ann, bo]), scenes.confirmed_paper([ann, bo]))
+    stored = admin().get(earlier).json_at("credits")
+    expect send("insert into submission (paper_id, credits) values (1, {stored}::text::jsonb)") == 1
+    expect ann.submit(later) == 204
+    expect scenes.byline(earlier) == "A. Lee [1,2,3] and B. Kim [3,1]"
+    expect scenes.byline(later) == "A. Lee [1-3] and B. Kim [1,3]"
+
+    for paper in [earlier, later] {
+      expect bo.client.put("{paper}/own-name", scenes.name_json("Bo", "Gim")).status() == 204
+    }
+
+    expect scenes.byline(earlier) == "A. Lee [1,2,3] and B. Gim [3,1]"
+    expect scenes.byline(later) == "A. Lee [1-3] and B. Gim [1,3]"
+    for style in MarkStyle.all {
+      expect_refused("mark_style_is_fixed", "update submission set mark_style = {style}")
     }
   })
 }

@@ -3,9 +3,10 @@ import ./alphabet { sort_key }
 import ./appearances { are_first_appearances, position_in }
 import ./credits { Credits }
 import ./team { PersonId, Profile }
+import ./wording { MarkStyle }
 
 // `alphabetical_from` is the first alphabetical author's position, counted from one.
-pub data Lineup { credits: Credits, alphabetical_from: Int? }
+pub data Lineup { credits: Credits, alphabetical_from: Int?, mark_style: MarkStyle }
 
 pub fn build(placed: [Profile], alphabetical: [Profile]) -> Lineup {
   proved require team.are_consistent(placed + alphabetical)
@@ -55,7 +56,11 @@ pub fn build(placed: [Profile], alphabetical: [Profile]) -> Lineup {
     }
   }
 
-  Lineup { credits: built, alphabetical_from: first_unplaced.map(at => at + 1) }
+  Lineup {
+    credits: built,
+    alphabetical_from: first_unplaced.map(at => at + 1),
+    mark_style: :in_runs,
+  }
 }
 
 spec fn Lineup.ids(self) -> [PersonId] { @credits.authors.map(author => author.person_id) }

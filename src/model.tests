@@ -371,6 +371,7 @@ fn Model.lineup_of(self, paper: ModelPaper) -> Lineup {
   Lineup {
     credits: plain_credits.credits_of(order.map(id => @profile(id))),
     alphabetical_from: order.find_where(id => not paper.placed.has(id)).map(at => at + 1),
+    mark_style: :in_runs,
   }
 }
 

@@ -16,7 +16,7 @@ import ./credits { Credits }
 import ./lineups { Lineup }
 import ./profiles
 import ./team { PaperId, Person, PersonId }
-import ./wording { Wording }
+import ./wording { MarkStyle, Wording }
 
 pub const max_build_time = 10s
 
@@ -98,16 +98,16 @@ fn show(_: Insider, edit tx: Tx, id: PaperId) -> Paper {
         :submitted => last submitted_lineup(_, id) returned some(stored)
           and result.credits == stored.credits
           and result.alphabetical_from == stored.alphabetical_from
+          and result.text == wording.of(result.credits, stored.mark_style)
           and result.missing_confirmations.is_empty()
         :draft => last rebuild_lineup(_, id) returned rebuilt
           and result.credits == rebuilt.credits
           and result.alphabetical_from == rebuilt.alphabetical_from
+          and result.text == wording.of(result.credits, rebuilt.mark_style)
           and last confirmations.load(_, id) returned confirmed
           and result.missing_confirmations == confirmations.missing(rebuilt.credits, confirmed)
       }
   }
-
-  claim if succeeds { result.text == wording.of(result.credits) }
 
   summary = find_summary(edit tx, id)
   (shown, missing_confirmations) = match summary.status {
@@ -121,7 +121,7 @@ fn show(_: Insider, edit tx: Tx, id: PaperId) -> Paper {
 
   Paper {
     summary: format.Flat(summary),
-    text: wording.of(shown.credits),
+    text: wording.of(shown.credits, shown.mark_style),
     credits: shown.credits,
     alphabetical_from: shown.alphabetical_from,
     missing_confirmations,
@@ -132,13 +132,21 @@ fn find_summary(edit tx: Tx, id: PaperId) -> Summary {
   error.found(tx.find<Summary>(summaries(), id))
 }
 
-data Submission is Row { credits: json.AsText<Credits>, alphabetical_from: Int? }
+data Submission is Row {
+  credits: json.AsText<Credits>,
+  alphabetical_from: Int?,
+  mark_style: MarkStyle,
+}
 
 pub fn submitted_lineup(edit tx: Tx, id: PaperId) -> Lineup? {
-  stored = try tx.one<Submission>(
-    "select credits, alphabetical_from from {access.submissions()} where paper_id = {id}"
-  )
-  Lineup { credits: stored.credits.value, alphabetical_from: stored.alphabetical_from }
+  stored = try tx.one<Submission>("""
+    select credits, alphabetical_from, mark_style from {access.submissions()} where paper_id = {id}
+    """)
+  Lineup {
+    credits: stored.credits.value,
+    alphabetical_from: stored.alphabetical_from,
+    mark_style: stored.mark_style,
+  }
 }
 
 pub fn rebuild_lineup(edit tx: Tx, id: PaperId) -> Lineup {

@@ -28,7 +28,7 @@ test "a draft is renumbered as members and institutions are edited or merged" {
 
     ann.set_affiliations([gfz])
     bo.rename("Al", "Lee")
-    expect byline(paper) == "Ann Lee [1] and Al Lee [2,1]"
+    expect byline(paper) == "Ann Lee [1] and Al Lee [1,2]"
   })
 }
 

@@ -63,9 +63,24 @@ fn series(items: [Text]) -> Text {
   text
 }
 
+// A mark that has both of its neighbors is left out, and a hyphen stands for all such in a row.
+pub fn marks_text(marks: [Int]) -> Text {
+  var text = "", separator = ""
+  for mark in marks.sorted() {
+    if marks.has(mark - 1) and marks.has(mark + 1) {
+      separator = "-"
+    } else {
+      text.add("{separator}{mark}")
+      separator = ","
+    }
+  }
+
+  text
+}
+
 pub fn text_of(paper: Credits) -> Wording {
   authors = paper.authors.map(author => {
-    "{author.printed.byline} [{author.marks.map(mark => "{mark}").join(",")}]".replace(" []", "")
+    "{author.printed.byline} [{marks_text(author.marks)}]".replace(" []", "")
   })
 
   lines = paper.affiliations.map(entry => {

@@ -1,3 +1,5 @@
+import ./plain_credits
+
 test "marks rise as numbers, and not as text" {
   expect shortened([13, 6, 15]) == "6,13,15"
   expect shortened([100, 10, 2]) == "2,10,100"
@@ -30,6 +32,8 @@ test "every choice among twelve institutions reads back as just those, once each
   numbers = List.filled_by(12, at => at + 1)
   for choice in 1..(1 << 12) {
     own = numbers.filter(number => ((choice >> (number - 1)) & 1) == 1)
-    expect read_back(shortened(own.reversed())) == own
+    text = shortened(own.reversed())
+    expect read_back(text) == own
+    expect text == plain_credits.marks_text(own)
   }
 }

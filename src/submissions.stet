@@ -48,8 +48,9 @@ spec fn is_confirmed(paper: PaperId) -> Bool {
 fn store(lead: Lead, edit tx: Tx, final: Lineup) {
   rows = access.submission_to_add(lead, edit tx)
   tx.execute("""
-    insert into {rows} (paper_id, credits, alphabetical_from)
-    values ({lead.paper}, {json.AsText(final.credits)}, {final.alphabetical_from})
+    insert into {rows} (paper_id, credits, alphabetical_from, mark_style)
+    values ({lead.paper}, {json.AsText(final.credits)}, {final.alphabetical_from},
+      {final.mark_style})
     """)
 }
 

@@ -1,23 +1,34 @@
 // Writes credits out as text that can be pasted into a manuscript. Submitted papers are worded here
-// too, on each read, so a change of wording would reach them.
+// too, on each read, so a new wording needs a style of its own, or it would reach them.
 import json { Json }
+import sql { Row }
 import ./affiliations { Affiliation }
 import ./credits { Author, Credits }
 import ./funding
+import ./runs
 
 pub data Wording is Json { authors: Text, affiliations: List<Text>, funding: Text }
 
-pub fn of(paper: Credits) -> Wording {
+// The same marks read "[3,1,2]" as listed, and "[1-3]" in runs. Each submission stores its style.
+pub type MarkStyle = as_listed | in_runs
+pub MarkStyle is Row
+
+pub fn of(paper: Credits, style: MarkStyle) -> Wording {
   Wording {
-    authors: in_a_series(paper.authors.map(with_marks)),
+    authors: in_a_series(paper.authors.map(author => with_marks(author, style))),
     affiliations: paper.affiliations.map(affiliation_line),
     funding: acknowledgment(paper),
   }
 }
 
-fn with_marks(author: Author) -> Text {
+fn with_marks(author: Author, style: MarkStyle) -> Text {
   if author.marks.is_empty() { return author.printed.byline }
-  "{author.printed.byline} [{author.marks.map(mark => "{mark}").join(",")}]"
+  marks = match style {
+    :as_listed => author.marks.map(mark => "{mark}").join(",")
+    :in_runs => runs.shortened(author.marks)
+  }
+
+  "{author.printed.byline} [{marks}]"
 }
 
 fn affiliation_line(entry: Affiliation) -> Text {
