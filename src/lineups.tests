@@ -3,21 +3,12 @@ import keys
 import random
 import server/scenarios
 import ./scenes {
-  Colleague, add_institution, add_member, admin, byline, groups_json, merge, start_paper,
-  unconfirmed, with_server,
+  Colleague, add_institution, add_member, admin, byline, four_members, groups_json, merge,
+  start_paper, unconfirmed, with_server,
 }
 
 with scenarios
 with Keys, keys.KeyChecks = scenes.test_keys()
-
-fn four_members() -> (Colleague, Colleague, Colleague, Colleague) {
-  (
-    add_member("Ann", "Young"),
-    add_member("Bo", "Zhang"),
-    add_member("Cy", "Abel"),
-    add_member("Di", "Moss"),
-  )
-}
 
 // The first of the placed authors leads it.
 fn start_in_groups(placed: [Colleague], alphabetical: [Colleague]) -> Text {

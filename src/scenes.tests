@@ -36,6 +36,15 @@ pub fn add_member(given: Str, family: Str) -> Colleague {
   Colleague { id, client: with_token("{given}{id}", token) }
 }
 
+pub fn four_members() -> (Colleague, Colleague, Colleague, Colleague) {
+  (
+    add_member("Ann", "Young"),
+    add_member("Bo", "Zhang"),
+    add_member("Cy", "Abel"),
+    add_member("Di", "Moss"),
+  )
+}
+
 pub fn Colleague.rename(self, given: Str, family: Str) {
   expect @client.put("/people/{@id}/name", name_json(given, family)).status() == 204
 }
