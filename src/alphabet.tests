@@ -47,3 +47,10 @@ test "people go by sort name or family name, then given name, then id" {
   ]
   expect in_order.reversed().sorted_by(sort_key) == in_order
 }
+
+test "U+02BC and the ʻokina sort as letters, unless a sort name leaves them out" {
+  family = each("O\u{2bc}Neil", "O\u{2bb}Neil")
+  owen = sort_key(person(1, "Pat", "Owen"))
+  expect sort_key(person(2, "Sam", family)) > owen
+  expect sort_key(person(2, "Sam", family, sort_as: "ONeil")) < owen
+}

@@ -176,6 +176,20 @@ test "a merged person has either half's place, or else sorts as the kept person"
   })
 }
 
+test "either half's confirmation counts after a merge, even if the other had just lost its place" {
+  with_server(() => {
+    (ann, bo, cy, _) = four_members()
+    paper = start_in_groups([ann, bo], [cy])
+    confirm_all(paper, [ann, bo, cy])
+    ann.set_groups(paper, [ann], [bo, cy])
+    expect unconfirmed(paper) == [bo.id]
+
+    (duplicate, kept) = each((bo.id, cy.id), (cy.id, bo.id))
+    expect merge("people", duplicate, kept).status() == 204
+    expect unconfirmed(paper) == [] and ann.submit(paper) == 204
+  })
+}
+
 test "the rules for an author list cover both groups together" {
   set_time_limit(120s)
   with_server(() => {
