@@ -2,6 +2,7 @@
 """Runs the built server with eighty authors who act at once, and then with the largest paper."""
 import json
 import os
+import re
 import subprocess
 import time
 import urllib.error
@@ -144,6 +145,8 @@ def largest_paper():
     draft = timed("read the draft", lambda: lead.call("GET", paper))
     assert [entry["number"] for entry in draft["credits"]["affiliations"]] == list(range(1, 10_000))
     assert draft["credits"]["authors"][-1]["marks"][-2:] == [9_999, 1]
+    runs = [f"{first}-{first + 19}" for first in range(1, 9_981, 20)] + ["1,9981-9999"]
+    assert re.findall(r"\[(.*?)\]", draft["text"]["authors"]) == runs
     assert len(draft["credits"]["funding"]) == 10_000
 
     timed("submit", lambda: lead.call("POST", f"{paper}/submission"))
