@@ -11,6 +11,7 @@ pub data Lineup { credits: Credits, alphabetical_from: Int?, mark_style: MarkSty
 pub fn build(placed: [Profile], alphabetical: [Profile]) -> Lineup {
   proved require team.are_consistent(placed + alphabetical)
   claim result.credits == credits.build(placed + alphabet.sorted(alphabetical))
+  claim result.mark_style == :in_runs
 
   // The placed authors come first, in the lead's order, and `alphabetical_from` is just after them.
   claim if result.alphabetical_from is some(from) { 1 <= from <= result.ids().size }
