@@ -81,9 +81,15 @@ Alphabetical authors go by family name, then given name, then the lower current 
 - ø, ł, đ, ı, ß, æ and œ count as o, l, d, i, ss, ae and oe.
 - What's left goes by code point, and a name that begins another goes first.
 
-That's no language's own alphabet. "Østby" is under O, "Müller" isn't "Mueller", "van Dijk" is under V, and other scripts come after Z.
+That's no language's own alphabet. "Østby" is under O, "Müller" isn't "Mueller", "van Dijk" is under V, and other scripts come after Z. U+02BC and the ʻokina count as letters, so "OʼNeil" typed with one goes after "Owen". A sort name such as "ONeil" mends that.
 
 So a member may set a sort name, such as "Dijk", which replaces their family name in sorting and is never printed. It has to pass the rule for a family name. `GET /people/:id` shows it as `sort_as`, empty if there's none, and any change to the profile's family name clears it. Nobody approves a sort name, so a member can move to the front of the alphabetical group, and that ends no confirmation.
+
+## Affiliation marks
+
+`text.authors` prints each author's marks from lowest to highest, with a hyphen for a run of three or more, as in "B. Zhang [1-3,5,6,9-12]". In `credits`, `marks` has every number in the author's own order, so the first is their main institution.
+
+A submitted paper's text doesn't change. So one that was submitted before this style came in still prints every mark in the author's own order, as in "[13,6,15]". A build from before then prints every paper that way, so stop any such copies before you start this one.
 
 ## What's checked
 
@@ -95,17 +101,18 @@ So a member may set a sort name, such as "Dijk", which replaces their family nam
 | 2 | Each person's id is on a draft once, in the earliest of its places if it has any. Nobody else is lost or reordered. | Finding the person that a duplicate was merged into, and joining their profiles, are only tested. |
 | 3 | A draft spells a name out just when its short form fits a co-author, so two entries look alike only if the full names do. A funding credit has the first form that fits only that author, or else their position. | Making a name's three forms, and deciding which spellings look alike, are only tested. |
 | 4 | Each funder's award is credited once on a draft, to all who hold it and to nobody else. They're named once each, in the author list's order. | Following a funder's merge is only tested. |
-| 5, 10 | Submitting stores that draft's credits, in their order, and its `alphabetical_from`. A submitted paper shows what was stored, and a draft what was rebuilt for the request. A correction gives the caller's entries the new name, printed as a draft would print it, and changes nothing else. | Telling whether a paper is submitted, saving and reading its credits, and finding the caller's ids are only tested. |
+| 5, 10 | Submitting stores that draft's credits, in their order, its `alphabetical_from` and its style of marks. A submitted paper shows what was stored, and a draft what was rebuilt for the request. A correction gives the caller's entries the new name, printed as a draft would print it, and changes nothing else. | Telling whether a paper is submitted, saving and reading its credits and style, and finding the caller's ids are only tested. |
 | 6 | The missing confirmations are exactly the authors who haven't confirmed, once each and in order. Submitting tries to store the credits just when there are none. A new author list asks to end every confirmation but those of the authors who are on both lists, are still placed if they were, and have nobody new placed ahead of them. None of those has moved down, counting the alphabetical group as one position. If the placed authors and their order are the same, they're everyone who is on both lists. | Finding and deleting confirmations, reading the previous list, and telling whether a title is new are only tested. |
 | 9 | A draft's placed authors come first, in the order given, and everyone else follows once each, in the order of their sort keys. No two people tie. `alphabetical_from` is where those begin, and is left out just when there are none. | Making a sort key from a name or a sort name, and storing and reading who is placed and where, are only tested. |
+| 11 | Written out, an author's runs are exactly their marks, from lowest to highest. No run takes in another number, and each is as long as it can be. | Printing the runs, with their hyphens and commas, after the right name is only tested, as is the style of earlier submissions. |
 
-A paper's `text` is proved to be made from the `credits` in the same reply. No proof says that a request succeeds, rules out a panic, or says what a SQL statement does. The compiler checks that only submitting and correcting call the functions that write a submission, and that an author list is only written where it's compared with the previous one.
+A paper's `text` is proved to be made from the `credits` in the same reply, with runs for a draft and the stored style for a submitted paper. No proof says that a request succeeds, rules out a panic, or says what a SQL statement does. The compiler checks that only submitting and correcting call the functions that write a submission, and that an author list is only written where it's compared with the previous one.
 
 **Checked by the database at each commit,** whichever code made the change:
 - A new submission has exactly its draft's authors, once each, and they've all confirmed. The placed ones come first, in order, and `alphabetical_from` is where the rest begin. The database doesn't know the alphabet.
 - A submission isn't deleted. An update of it can change only one person's name and its printed forms. The database doesn't know who asked.
-- A submitted paper's title, lead, author list and confirmations don't change.
+- A submitted paper's title, lead, author list, confirmations and style of marks don't change.
 - A draft whose title changes is left with no confirmations.
 - A duplicate has no token, and points straight to the row that was kept.
 
-**Only tested:** all of the SQL; who may call each route (rule 7), and that each refuses a token that ended in mid-request; which names and sort names each route takes (rule 8); that nobody else's replies depend on a member's token; requests that race, or that meet an outage; the limits on lists; and the JSON and the wording of `text`. The tests compare drafts, submitted papers and their text with a plain model after each of many random changes, send generated requests to look for a 500, and run the largest paper through the built server.
+**Only tested:** all of the SQL; who may call each route (rule 7), and that each refuses a token that ended in mid-request; which names and sort names each route takes (rule 8); that nobody else's replies depend on a member's token; requests that race, or that meet an outage; the limits on lists; and the JSON and the wording of `text`. The tests compare drafts, submitted papers and their text with a plain model after each of many random changes, read back the printed marks for every choice among twelve institutions, send generated requests to look for a 500, and run the largest paper through the built server.
