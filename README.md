@@ -93,20 +93,26 @@ A submitted paper's text doesn't change. So one that was submitted before this s
 
 ## What's checked
 
-**Proved,** whatever rows the database returns. The numbers are those of the rules in NOTES.md.
+**Proved,** of the `credits` and other data in a reply. The numbers are those of the rules in NOTES.md.
 
-| Rule | What's proved | Where the proof stops |
+| Rule | What's proved | What's only tested |
 |-|-|-|
-| 1 | A draft's affiliations are numbered from one in order of first appearance, with no gaps or unused entries, and no institution's id twice. An author's marks point to exactly their institutions, in their order, and never repeat. | Finding the institution that a duplicate was merged into is only tested. |
-| 2 | Each person's id is on a draft once, in the earliest of its places if it has any. Nobody else is lost or reordered. | Finding the person that a duplicate was merged into, and joining their profiles, are only tested. |
-| 3 | A draft spells a name out just when its short form fits a co-author, so two entries look alike only if the full names do. A funding credit has the first form that fits only that author, or else their position. | Making a name's three forms, and deciding which spellings look alike, are only tested. |
-| 4 | Each funder's award is credited once on a draft, to all who hold it and to nobody else. They're named once each, in the author list's order. | Following a funder's merge is only tested. |
-| 5, 10 | Submitting stores that draft's credits, in their order, its `alphabetical_from` and its style of marks. A submitted paper shows what was stored, and a draft what was rebuilt for the request. A correction gives the caller's entries the new name, printed as a draft would print it, and changes nothing else. | Telling whether a paper is submitted, saving and reading its credits and style, and finding the caller's ids are only tested. |
-| 6 | The missing confirmations are exactly the authors who haven't confirmed, once each and in order. Submitting tries to store the credits just when there are none. A new author list asks to end every confirmation but those of the authors who are on both lists, are still placed if they were, and have nobody new placed ahead of them. None of those has moved down, counting the alphabetical group as one position. If the placed authors and their order are the same, they're everyone who is on both lists. | Finding and deleting confirmations, reading the previous list, and telling whether a title is new are only tested. |
-| 9 | A draft's placed authors come first, in the order given, and everyone else follows once each, in the order of their sort keys. No two people tie. `alphabetical_from` is where those begin, and is left out just when there are none. | Making a sort key from a name or a sort name, and storing and reading who is placed and where, are only tested. |
-| 11 | Written out, an author's runs are exactly their marks, from lowest to highest. No run takes in another number, and each is as long as it can be. | Printing the runs, with their hyphens and commas, after the right name is only tested, as is the style of earlier submissions. |
+| 1 | A draft's affiliations are numbered from one in order of first appearance, with no gaps, repeats or unused entries. An author's `marks` point to exactly their institutions, once each and in their order. | |
+| 2 | Each author is on a draft once, in the earliest of their places if they have any. Nobody else is lost or reordered. | Joining two merged profiles. |
+| 3 | A draft spells a name out just when its short form matches a co-author's name, so two entries match only if the full names do. A funding credit uses the first of "J.S.", "J. Smith" and "Jane Smith" that matches no co-author, or else adds the author's position. | Making those three forms, and deciding which spellings match. So it isn't proved that a reader can tell two authors apart, and REVIEWS.md has cases where they can't. |
+| 4 | Each grant is credited once on a draft. Its `holders` are exactly the authors who hold it, once each and in order. | |
+| 5, 10 | Submitting stores the draft's credits, order, `alphabetical_from` and style of marks. A submitted paper shows what was stored, while a draft is rebuilt for each request. A correction changes only the caller's name, which is printed as a draft would print it. | Telling whether a paper is submitted, and which of its entries are the caller's. |
+| 6 | The missing confirmations are exactly the authors who haven't confirmed, once each and in order. A submission goes on to be stored just when none is missing. | That a new title ends every confirmation. The database checks that too. |
+| 6 | A new author list keeps my confirmation just when I'm on both lists, am still placed if I was, and have nobody new placed ahead of me. So a new list never moves me down and keeps it, counting the alphabetical group as one position. Adding or removing alphabetical authors ends nobody else's. | Deleting the confirmations that aren't kept. |
+| 9 | A draft's placed authors come first, in the lead's order, and everyone else follows once each in sorted order, with no ties. `alphabetical_from` is where they begin, and is left out just when there are none. | That the sorted order is the alphabet described under "Author order". |
+| 11 | An author's marks are grouped into rising runs that hold exactly those marks, and each run is as long as it can be. | That `text.authors` prints those runs after the right name, and that earlier submissions keep their old style. |
 
-A paper's `text` is proved to be made from the `credits` in the same reply, with runs for a draft and the stored style for a submitted paper. No proof says that a request succeeds, rules out a panic, or says what a SQL statement does. The compiler checks that only submitting and correcting call the functions that write a submission, and that an author list is only written where it's compared with the previous one.
+These limits apply to every row:
+- **Saving and loading are only tested.** The proofs take the author lists, profiles, confirmations and submissions as they were loaded. They don't show that the list a lead sent is the one that's loaded, or that a duplicate is traced to the person or institution that was kept.
+- **What `text` says is only tested.** It's proved to be made from the `credits` in the same reply, but not to put the right name, mark or grant in each place.
+- **No proof says that a request succeeds,** or rules out a panic.
+
+The compiler also checks that only submitting and correcting write a submission, and that an author list is only written where it's compared with the previous one.
 
 **Checked by the database at each commit,** whichever code made the change:
 - A new submission has exactly its draft's authors, once each, and they've all confirmed. The placed ones come first, in order, and `alphabetical_from` is where the rest begin. The database doesn't know the alphabet.
