@@ -6,7 +6,7 @@ Two bugs, both in how names are printed. No lost data, panic or wrong access was
 
 ### What was tried
 - 10,000 random steps over HTTP (edits, merges, author lists, confirmations, submissions and corrections), with drafts, submitted papers and their text compared with a separate model. They all matched.
-- Names in a dozen scripts, malformed bodies and ids, strangers, a token that ended in mid-request, and a merge that would overfill a profile.
+- Names in nine scripts, malformed bodies and ids, strangers, a token that ended in mid-request, and a merge that would overfill a profile.
 - Two copies on one database: a submission against a new title, a new list, a withdrawal, a merge and another submission; opposite merges; and one idempotency key sent six times at once.
 - A server killed during 600 keyed writes, which were then sent again, and a restart of the database. Nothing was lost or done twice.
 - 500 authors with the longest names and 20,000 institutions. The draft was read in 3.7 s and submitted in 4.2 s. On an ordinary paper of 500, eighty corrections at once were all kept, in 5.7 s.
