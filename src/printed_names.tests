@@ -1,0 +1,56 @@
+// How the server lists and credits whole teams, each of whose authors holds one grant.
+import json
+import keys
+import server/scenarios
+import ./credits { Credits }
+import ./scenes { Colleague, add_institution, add_member, admin, byline, start_paper, with_server }
+
+with scenarios
+with Keys, keys.KeyChecks = scenes.test_keys()
+
+// The first has NASA's grant G0, the next G1, and so on.
+fn funded(names: [(Str, Str)]) -> List<Colleague> {
+  nasa = add_institution("NASA")
+  authors = names.map(((given, family)) => add_member(given, family))
+  for at, author in authors { author.set_grants([(nasa, "G{at}")]) }
+  authors
+}
+
+fn expect_text(paper: Str, listed: Str, credited: [Str]) {
+  expect byline(paper) == listed
+
+  awards = List.filled_by(credited.size, at => "G{at} to {credited[at]}").join("; ")
+  expect scenes.wording_of(paper).funding == "This work was supported by NASA ({awards})."
+  for at, author in json.decode<Credits>(admin().get(paper).json_at("credits")).authors {
+    expect author.printed.in_funding == credited[at]
+  }
+}
+
+fn expect_draft(names: [(Str, Str)], listed: Str, credited: [Str]) {
+  expect_text(start_paper(funded(names)), listed, credited)
+}
+
+test "an abbreviation leaves out what's in parentheses or quotes" {
+  with_server(() => {
+    for given in ["Wei (伟)", `Wei "伟"`, "Wei “伟”", "Wei（伟）"] {
+      expect_draft([(given, "Wang"), ("Ann", "Young")], "W. Wang and A. Young", ["W.W.", "A.Y."])
+    }
+
+    expect_draft([("Wei", "Wang (王伟)"), ("Ann", "Young")], "W. Wang (王伟) and A. Young", [
+      "W.W.", "A.Y.",
+    ])
+    expect_draft([("Robert (Bob)", "Fry")], "R. Fry", ["R.F."])
+    expect_draft([("(伟)", "Wang")], "(伟) Wang", ["(伟) W."])
+  })
+}
+
+test "a part that's spelled out keeps its parentheses" {
+  with_server(() => {
+    expect_draft([("Wei (伟)", "Wang"), ("Wen", "Wang")], "Wei (伟) Wang and Wen Wang", [
+      "Wei (伟) Wang", "Wen Wang",
+    ])
+    expect_draft([("Wei", "Wang (王伟)"), ("Wen", "Wang")], "W. Wang (王伟) and W. Wang", [
+      "W. Wang (王伟)", "W. Wang",
+    ])
+  })
+}
