@@ -1,3 +1,6 @@
+import random
+import ./lines { FilledLine, Line }
+
 fn texts_of(given: Str, family: Str) -> List<Text> {
   forms = forms_of(Name { given, family })
   [forms.initials.text, forms.short.text, forms.full.text]
@@ -67,6 +70,81 @@ test "any name can be printed" (name: Name) {
   forms = forms_of(name)
   expect not forms.initials.text.is_empty()
   expect forms.short.text.ends_with(name.family) and forms.full.text.ends_with(name.family)
+}
+
+// ## Drawn names
+
+const words_with_capitals: List<Text> = ["Wei", "Jean-Paul", "J.R.", "van", "O'Neil", "Анна"]
+const words_without_capitals: List<Text> = ["伟", "민준", "कुमार", "ए.", "א.ב.", `כ"ץ`, "عبد"]
+
+fn draw(edit rng: random.Rng, items: [Text]) -> Text { items[rng.below(items.size)] }
+
+// Returns one to three of `words`.
+fn draw_words(edit rng: random.Rng, words: [Text]) -> List<Text> {
+  count = 1 + rng.below(3)
+  List.filled_by(count, _ => draw(edit rng, words))
+}
+
+const pairs: List<Text> = [
+  "(_)",
+  "（_）",
+  "(_）",
+  `"_"`,
+  "\u{ff02}_\u{ff02}",
+  "“_”",
+  "„_“",
+  "„_”",
+  "”_”",
+]
+
+// Puts up to two pairs among `words`, each around words of any script and perhaps other pairs.
+fn with_asides(edit rng: random.Rng, take words: List<Text>, depth: Int = 2) -> Text {
+  for _ in 0..rng.below(depth + 1) {
+    inner = draw_words(edit rng, words_with_capitals + words_without_capitals)
+    aside = draw(edit rng, pairs).replace("_", with_asides(edit rng, inner, depth - 1))
+    words.insert(rng.below(words.size + 1), aside)
+  }
+
+  words.join(" ")
+}
+
+test "a name is abbreviated as if it had nothing in parentheses or quotes" (seed: u64) {
+  var rng = random.new(seed)
+  given = draw_words(edit rng, words_with_capitals + words_without_capitals)
+  family = draw_words(edit rng, words_with_capitals + words_without_capitals)
+  (sent_given, sent_family) = (with_asides(edit rng, given), with_asides(edit rng, family))
+
+  expect texts_of(sent_given, sent_family) == [
+    texts_of(given.join(" "), family.join(" "))[0],
+    texts_of(given.join(" "), sent_family)[1],
+    "{sent_given} {sent_family}",
+  ]
+}
+
+fn has_only_whole_pairs(text: Str) -> Bool {
+  var depth = 0
+  for char in text.chars {
+    if char == '(' { depth += 1 }
+    if char == ')' { depth -= 1 }
+    if depth < 0 { return false }
+  }
+
+  depth == 0
+}
+
+test "no short name is printed with half of a pair of parentheses, wherever the halves are" {
+  set_time_limit(120s)
+  var spellings: List<Text> = [""]
+  for _ in 0..6 {
+    spellings = spellings.flat_map(start => `a伟 ()"`.char_list().map(char => "{start}{char}"))
+    for spelling in spellings.filter(text => text.has('(') and has_only_whole_pairs(text)) {
+      for (at, _) in unicode.char_indices(spelling) {
+        given = Line.of(spelling[..at]) else continue
+        family = FilledLine.of(spelling[at..]) else continue
+        for text in texts_of(given, family) { expect has_only_whole_pairs(text) }
+      }
+    }
+  }
 }
 
 // ## Every character
