@@ -15,6 +15,7 @@
 9. On a draft, the placed authors come first, in the lead's order, and everyone else follows once each in alphabetical order, whatever has been renamed or merged and however their ids were sent.
 10. A submitted paper's order never changes, and nor does its `alphabetical_from`.
 11. With each run written out, the marks printed after my name are exactly my `marks`, once each. No run takes in an institution that isn't mine.
+12. Abbreviating my name never prints half of a pair of parentheses that I sent.
 
 ## Other rules
 - Everyone who is signed in sees every profile and paper. Nothing is ever deleted but a confirmation or an entry in a list.
@@ -24,6 +25,9 @@
 - An author list prints "J. Smith", or "Jane Smith" if that's ambiguous. A funding credit tries "J.S." first, and ends with "Jane Smith (author 3)" for namesakes.
 - Case, typeface, spaces, punctuation and invisible characters don't tell two printed names apart, so even "Y. Zhou" and "Y. Z. Hou" are spelled out. Nor does the dot on a Turkish i, or a Greek or Cyrillic letter whose capital looks like another alphabet's. Accents and middle initials do, so "J. Smith" and "J. A. Smith" aren't expanded.
 - A script without capitals isn't abbreviated.
+- A parenthesis or a quote that has no partner leaves nothing out. If a pair opens in the given name and closes in the family name, neither is abbreviated.
+- Double quotes are around whole words if no letter or digit stands between either quote and the next space or parenthesis outside it. Single quotes and « » leave nothing out.
+- An abbreviation skips a given name such as "-", which has no letter, digit or pair.
 - In `credits`, an author's `marks` has every number, in the order of their own affiliations, so the first is their main institution.
 - `text.authors` prints marks from lowest to highest, with no spaces. Each run is as long as it can be, and one of three or more is its first and last with a hyphen, as in "[1-3,5,6]". An author with no affiliation has no brackets.
 - A submitted paper keeps the style of marks that it was submitted with, even after a name correction.

@@ -72,6 +72,13 @@ These checks skip invisible characters, take any kind of space for a space, and 
 
 That's the whole rule, and it can't tell every false name from a true one: "Fry & A. Ghost" passes, as does an "and" with a Cyrillic "а". Nobody approves a name or a correction, and institutions and award numbers are printed as typed.
 
+## How names are printed
+
+An author list has "J. Smith", and a funding credit "J.S.". Either is spelled out as far as it takes to tell it from a co-author's name. A part that's spelled out is printed as sent, and the author list always spells out the family name. **So to have your own script always listed, put it in your family name,** as in "Wang (王伟)".
+
+Wherever a given or family name is abbreviated:
+- What it has in parentheses, or in double quotes around whole words, is left out along with the pair. Wide and curly ones count. So "Wei (伟)" "Wang" is listed as "W. Wang". If no letter or digit would be left, that part is printed as sent.
+
 ## Author order
 
 A draft lists its *placed* authors, `person_ids`, as the lead gave them, and then the *alphabetical* ones, `alphabetical_ids`. Either list may be empty, and someone in both is placed. `GET /papers/:id` gives `alphabetical_from`, the first alphabetical author's position, counted from one, or leaves it out if there's none. A draft re-sorts itself after every edit and merge, and submitting fixes the order and `alphabetical_from`.

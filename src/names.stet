@@ -1,6 +1,7 @@
 // Abbreviates an author's name, as far as it can be without being taken for a co-author's.
 import json { Json }
 import unicode
+import ./asides
 import ./lines
 import ./team { Name }
 
@@ -98,9 +99,16 @@ fn Forms.has_key(self, key: Str) -> Bool {
 fn with_position(own: Forms, at: Size) -> Text { "{own.full.text} (author {at + 1})" }
 
 pub fn forms_of(name: Name) -> Forms {
+  // Abbreviating either part would leave the other with half of the pair.
+  (given, family) = if asides.run_between(name.given, name.family) {
+    (as_sent(name.given), as_sent(name.family))
+  } else {
+    (words_of(name.given), words_of(name.family))
+  }
+
   Forms {
-    initials: form_of(abbreviate(name.given, "") + abbreviate(name.family, "")),
-    short: form_of("{abbreviate(name.given, " ")} {name.family}".trim()),
+    initials: form_of(abbreviate(given + family, "")),
+    short: form_of("{abbreviate(given, " ")} {name.family}".trim()),
     full: form_of("{name.given} {name.family}".trim()),
   }
 }
@@ -159,14 +167,32 @@ table look_alike(letter: Char) -> Char {
   else              => letter
 }
 
-// "Jean-Paul Henri" becomes "J.-P. H.", with `separator` between the words.
-fn abbreviate(text: Str, separator: Str) -> Text {
-  words = unicode.words(text).map(word => {
-    halves = unicode.split_where(word, char => char is '-' | '\u{2010}' | '\u{2011}')
-    join_filled(halves.map(half => join_filled(half.split('.').map(initial), separator)), "-")
+data Word { text: Text, stays_whole: Bool }
+
+// Returns what an abbreviation keeps of a given or a family name.
+fn words_of(part: Str) -> List<Word> {
+  left = asides.left_out_of(part)
+  if left != part and not lines.has_visible_letter_or_digit(left) { return as_sent(part) }
+  unicode.words(left).map(text => Word { text, stays_whole: false })
+}
+
+fn as_sent(part: Str) -> List<Word> { [Word { text: part, stays_whole: true }] }
+
+// Puts `separator` between initials, and a space between a whole word and whatever is beside it.
+fn abbreviate(words: [Word], separator: Str) -> Text {
+  runs = words.chunks_by(word => word.stays_whole).map(run => if run[0].stays_whole {
+    run.map(word => word.text).join(" ")
+  } else {
+    join_filled(run.map(word => initials_of(word.text, separator)), separator)
   })
 
-  join_filled(words, separator)
+  join_filled(runs, " ")
+}
+
+// "Jean-Paul" becomes "J.-P.", and "J.R." has `separator` between its initials.
+fn initials_of(word: Str, separator: Str) -> Text {
+  halves = unicode.split_where(word, char => char is '-' | '\u{2010}' | '\u{2011}')
+  join_filled(halves.map(half => join_filled(half.split('.').map(initial), separator)), "-")
 }
 
 fn join_filled(parts: [Text], separator: Str) -> Text {

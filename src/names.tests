@@ -11,9 +11,24 @@ expect texts_of("Jean-Paul Henri", "Roy") == ["J.-P.H.R.", "J.-P. H. Roy", "Jean
 expect texts_of("J.R.", "Lloyd-Jones") == ["J.R.L.-J.", "J. R. Lloyd-Jones", "J.R. Lloyd-Jones"]
 expect texts_of("Tonie", "van Dam") == ["T.v.D.", "T. van Dam", "Tonie van Dam"]
 expect texts_of("E\u{301}va", "Kis") == ["E\u{301}.K.", "E\u{301}. Kis", "E\u{301}va Kis"]
-expect texts_of("Robert (Bob)", "Fry") == ["R.B.F.", "R. B. Fry", "Robert (Bob) Fry"]
+expect texts_of("Robert (Bob)", "Fry") == ["R.F.", "R. Fry", "Robert (Bob) Fry"]
 expect texts_of("", "Sukarno") == ["S.", "Sukarno", "Sukarno"]
 expect texts_of("小明", "王") == ["小明王", "小明 王", "小明 王"]
+
+test "a part with no visible letter or digit outside its pairs is printed as sent" {
+  part = each("(Bob)", "“Bob”", "(Bob) (Lee)", "(Bob)-", "\u{3164} (Bob)")
+  expect texts_of(part, "Fry") == ["{part} F.", "{part} Fry", "{part} Fry"]
+  expect texts_of("Jo", "({part})")[0] == "J. ({part})"
+}
+
+test "a name with a pair that runs from one part into the other isn't abbreviated" {
+  (given, family) = each(("Robert (Bob", "Fry)"), ("Robert “Bob", "Fry” Lee"))
+  expect texts_of(given, family) == List.filled(3, "{given} {family}")
+}
+
+expect texts_of("()", "Fry") == ["() F.", "() Fry", "() Fry"]
+expect texts_of("-", "Sukarno") == ["S.", "Sukarno", "- Sukarno"]
+expect texts_of("Robert (Bob", "Fry")[0] == "R.B.F." and texts_of("Robert", "Fry)")[0] == "R.F."
 
 fn print_names(names: [(Str, Str)]) -> List<Printed> {
   authors = names.map(((given, family)) => forms_of(Name { given, family }))
