@@ -54,3 +54,22 @@ test "a part that's spelled out keeps its parentheses" {
     ])
   })
 }
+
+test "a name in a script without capitals is listed and credited as it was sent" {
+  with_server(() => {
+    names: List<(Str, Str)> = [
+      ("राम कुमार", "शर्मा"),
+      ("ए. पी. जे.", "कलाम"),
+      ("عبد الله", "بن سعيد"),
+      ("א.ב.", "יהושע"),
+      ("דוד", `כ"ץ`),
+      ("小明", "王"),
+    ]
+    for (given, family) in names {
+      expect_draft([(given, family)], "{given} {family}", ["{given} {family}"])
+    }
+
+    expect_draft([("Wei", "王")], "W. 王", ["W. 王"])
+    expect_draft([("Wei 伟", "Wang")], "W. 伟 Wang", ["W. 伟 W."])
+  })
+}
