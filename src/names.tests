@@ -90,7 +90,20 @@ test "any name can be printed" (name: Name) {
 // ## Drawn names
 
 const words_with_capitals: List<Text> = ["Wei", "Jean-Paul", "J.R.", "van", "O'Neil", "Анна"]
-const words_without_capitals: List<Text> = ["伟", "민준", "कुमार", "ए.", "א.ב.", `כ"ץ`, "عبد"]
+
+const words_without_capitals: List<Text> = [
+  "伟",
+  "민준",
+  "कुमार",
+  "ए.",
+  "א.ב.",
+  `כ"ץ`,
+  "عبد",
+  "ნინო",
+  "민\u{2010}준",
+  "'אבי'",
+  "علی\u{200c}رضا",
+]
 
 fn draw(edit rng: random.Rng, items: [Text]) -> Text { items[rng.below(items.size)] }
 
@@ -134,6 +147,25 @@ test "a name is abbreviated as if it had nothing in parentheses or quotes" (seed
     texts_of(given.join(" "), sent_family)[1],
     "{sent_given} {sent_family}",
   ]
+}
+
+// Prints a word at a time, with a space before and after each that has no capitals.
+fn word_by_word(words: [Text], separator: Str) -> Text {
+  initials = Map.of_pairs([("Jean-Paul", "J.-P."), ("J.R.", "J.{separator}R.")])
+  spaced = words.map(word => {
+    if words_without_capitals.has(word) { return " {word} " }
+    (initials.get(word) else "{word.char_list()[0]}.") + separator
+  })
+
+  unicode.words(spaced.join("")).join(" ")
+}
+
+test "each word without capitals is printed as sent, apart from its neighbors" (seed: u64) {
+  var rng = random.new(seed)
+  given = draw_words(edit rng, words_with_capitals + words_without_capitals)
+  family = draw_words(edit rng, words_with_capitals + words_without_capitals)
+  expect texts_of(given.join(" "), family.join(" "))[..2]
+    == [word_by_word(given + family, ""), "{word_by_word(given, " ")} {family.join(" ")}"]
 }
 
 fn has_only_whole_pairs(text: Str) -> Bool {
@@ -209,6 +241,21 @@ test "no letter tells family names apart by its case or its typeface" {
       unicode.nfkc(family),
     ]
     for other in spellings { expect other == family or are_one_family(family, other) }
+  }
+}
+
+test "a word stays whole in every script that has no capitals, even beside a Latin letter" {
+  set_time_limit(120s)
+  letters =
+    every_char(char => unicode.is_letter(char) and unicode.category(char) != :modifier_letter)
+
+  // Unicode has capitals for Georgian, but they're only for headings, and never begin a name.
+  with_capitals = Set.of(letters.filter(unicode.is_upper).map(unicode.script))
+  for letter in letters {
+    script = unicode.script(letter)
+    if with_capitals.has(script) and script != :georgian { continue }
+    if lines.visible("{letter}").is_empty() { continue }
+    expect texts_of("Jo {letter}.{letter}", "Li{letter}")[0] == "J. {letter}.{letter} Li{letter}"
   }
 }
 
