@@ -16,6 +16,7 @@
 10. A submitted paper's order never changes, and nor does its `alphabetical_from`.
 11. With each run written out, the marks printed after my name are exactly my `marks`, once each. No run takes in an institution that isn't mine.
 12. Abbreviating my name never prints half of a pair of parentheses that I sent.
+13. Outside the parentheses and quotes that an abbreviation leaves out, each word of my name in a script without capitals is printed as I sent it.
 
 ## Other rules
 - Everyone who is signed in sees every profile and paper. Nothing is ever deleted but a confirmation or an entry in a list.
@@ -24,7 +25,7 @@
 - U+3164 is invisible, and not a space, so "Fry", "and" and "Ghost" joined by it are one word, and accepted.
 - An author list prints "J. Smith", or "Jane Smith" if that's ambiguous. A funding credit tries "J.S." first, and ends with "Jane Smith (author 3)" for namesakes.
 - Case, typeface, spaces, punctuation and invisible characters don't tell two printed names apart, so even "Y. Zhou" and "Y. Z. Hou" are spelled out. Nor does the dot on a Turkish i, or a Greek or Cyrillic letter whose capital looks like another alphabet's. Accents and middle initials do, so "J. Smith" and "J. A. Smith" aren't expanded.
-- A script without capitals isn't abbreviated.
+- Words are divided at spaces, so one that mixes scripts, such as "Wei-伟", stays whole. Georgian counts as a script without capitals. Digits, the ʻokina and Latin's click letters don't.
 - A parenthesis or a quote that has no partner leaves nothing out. If a pair opens in the given name and closes in the family name, neither is abbreviated.
 - Double quotes are around whole words if no letter or digit stands between either quote and the next space or parenthesis outside it. Single quotes and « » leave nothing out.
 - An abbreviation skips a given name such as "-", which has no letter, digit or pair.

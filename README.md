@@ -78,6 +78,7 @@ An author list has "J. Smith", and a funding credit "J.S.". Either is spelled ou
 
 Wherever a given or family name is abbreviated:
 - What it has in parentheses, or in double quotes around whole words, is left out along with the pair. Wide and curly ones count. So "Wei (伟)" "Wang" is listed as "W. Wang". If no letter or digit would be left, that part is printed as sent.
+- A word in a script without capitals is printed as sent, dots included, with a space between it and any word or initial beside it. So "Wei 伟" "Wang" is credited as "W. 伟 W.".
 
 ## Author order
 

@@ -173,7 +173,17 @@ data Word { text: Text, stays_whole: Bool }
 fn words_of(part: Str) -> List<Word> {
   left = asides.left_out_of(part)
   if left != part and not lines.has_visible_letter_or_digit(left) { return as_sent(part) }
-  unicode.words(left).map(text => Word { text, stays_whole: false })
+  unicode.words(left).map(text => Word { text, stays_whole: has_script_without_capitals(text) })
+}
+
+// The few caseless letters in Latin and Cyrillic, such as the click in "Nǃxau", don't count.
+// Georgian does, since its capitals in Unicode are only for headings.
+fn has_script_without_capitals(word: Str) -> Bool {
+  lines.visible(word).char_list().any(char => match unicode.script(char) {
+    :latin | :cyrillic => false
+    :georgian => unicode.is_letter(char)
+    else => unicode.category(char) == :other_letter
+  })
 }
 
 fn as_sent(part: Str) -> List<Word> { [Word { text: part, stays_whole: true }] }
@@ -199,7 +209,7 @@ fn join_filled(parts: [Text], separator: Str) -> Text {
   parts.filter(part => not part.is_empty()).join(separator)
 }
 
-// A script that has no capitals has no initials either, so its words stay whole.
+// What begins with a digit or a caseless letter, such as "3rd", has no initial.
 fn initial(word: Str) -> Text {
   (_, letters) = unicode.split_prefix_where(word, char => not lines.is_letter_or_digit(char))
   visible = significant(letters)

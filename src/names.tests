@@ -13,7 +13,8 @@ expect texts_of("Tonie", "van Dam") == ["T.v.D.", "T. van Dam", "Tonie van Dam"]
 expect texts_of("E\u{301}va", "Kis") == ["E\u{301}.K.", "E\u{301}. Kis", "E\u{301}va Kis"]
 expect texts_of("Robert (Bob)", "Fry") == ["R.F.", "R. Fry", "Robert (Bob) Fry"]
 expect texts_of("", "Sukarno") == ["S.", "Sukarno", "Sukarno"]
-expect texts_of("小明", "王") == ["小明王", "小明 王", "小明 王"]
+expect texts_of("小明", "王") == ["小明 王", "小明 王", "小明 王"]
+expect texts_of("Keʻala", "Nǃxau")[0] == "K.N." and texts_of("Mª", "\u{3164}Paz")[0] == "M.P."
 
 test "a part with no visible letter or digit outside its pairs is printed as sent" {
   part = each("(Bob)", "“Bob”", "(Bob) (Lee)", "(Bob)-", "\u{3164} (Bob)")
