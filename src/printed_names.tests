@@ -73,3 +73,28 @@ test "a name in a script without capitals is listed and credited as it was sent"
     expect_draft([("Wei 伟", "Wang")], "W. 伟 Wang", ["W. 伟 W."])
   })
 }
+
+test "initials that look the same are expanded" {
+  with_server(() => {
+    twins: List<(Str, Str, Str)> = [
+      ("\u{110}ức", "\u{d0}ạt", "Nguyen"),
+      ("\u{218}tefan", "\u{15e}erban", "Popa"),
+      ("\u{21a}icu", "\u{162}ugui", "Popa"),
+    ]
+    for (one, other, family) in twins {
+      in_full = ["{one} {family}", "{other} {family}"]
+      expect_draft([(one, family), (other, family)], in_full.join(" and "), [
+        in_full[0],
+        in_full[1],
+      ])
+    }
+
+    expect_draft([("Үміт", "Ахметова"), ("Yuki", "Abe")], "Ү. Ахметова and Y. Abe", [
+      "Ү. Ахметова", "Y. Abe",
+    ])
+    expect_draft([("Әлия", "Ахметова"), ("Əli", "Abbasov")], "Ә. Ахметова and Ə. Abbasov", [
+      "Ә. Ахметова", "Ə. Abbasov",
+    ])
+    expect_draft([("Émile", "Roy"), ("Eva", "Roy")], "É. Roy and E. Roy", ["É.R.", "E.R."])
+  })
+}
