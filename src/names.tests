@@ -271,6 +271,40 @@ test "no capital tells family names apart by its alphabet alone" {
   }
 }
 
+// The groups in README.md, each with its Latin, Greek and Cyrillic capitals in that order.
+const alike: List<Text> = [
+  "AΑА BΒВ CС EΕЕ FϜ GԌ HΗН IꞮΙІӀ JͿЈ KΚК MΜϺМ NΝ OΟО PΡР QԚ SЅ TΤТ VѴ",
+  "WԜ XΧХ YΥУҮ ZΖ ÆӔ ÐĐƉ ÞϷ ƂБ ƄЬ ƆↃϽ ƏӘ ƐꜪԐ ƖꙆ ƟΘѲӨ ƧꙄ ƩΣ ƷӠ ǶԊ",
+  "ɅΛ ⱧҢ ⱩҚ ⱵͰ ꜦӇ ꜾϿ ꝀҞ ꝎꚘ ꞍЧ ꞒЄ ꞫЗ ͶИ ΓГ ΠП ΦФ ΨѰ",
+]
+
+test "any two capitals count as alike just when README.md groups them" {
+  groups = unicode.words(alike.join(" "))
+  capitals = every_char(char => {
+    unicode.is_upper(char)
+      and unicode.script(char) is :latin | :greek | :cyrillic
+      and unicode.nfkd("{char}") == "{char}"
+  })
+
+  for _, matched in capitals.group_by(capital => key_of("{capital}")) {
+    group = groups.first_where(group => group.contains("{matched[0]}")) else "{matched[0]}"
+    expect matched == group.char_list().sorted()
+  }
+}
+
+test "any two accents tell initials apart, except for a comma below and a cedilla" {
+  letter = each("S", "t", "K")
+  accents = every_char(char => char is '\u{300}'..='\u{33f}')
+  for one in accents {
+    for other in accents {
+      expect are_one_family("{letter}{one}", "{letter}{other}")
+        == (one == other or [one, other].sorted() == ['\u{326}', '\u{327}'])
+    }
+  }
+}
+
+expect are_one_family("\u{4aa}elik", "Çelik") and not are_one_family("\u{4aa}elik", "Celik")
+
 test "different letters and accents do tell family names apart" {
   alphabet = each(
     "abcdefghijklmnopqrstuvwxyzáäçéèíłñøšż",
