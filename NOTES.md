@@ -24,7 +24,7 @@
 - A name, an address or an award number is one line of up to 200 characters, and a title of up to 1,000, with no space at either end. A given name may be empty. A family name made only of symbols, such as "Ⓕ", is refused even if they stand for letters.
 - U+3164 is invisible, and not a space, so "Fry", "and" and "Ghost" joined by it are one word, and accepted.
 - An author list prints "J. Smith", or "Jane Smith" if that's ambiguous. A funding credit tries "J.S." first, and ends with "Jane Smith (author 3)" for namesakes.
-- Case, typeface, spaces, punctuation and invisible characters don't tell two printed names apart, so even "Y. Zhou" and "Y. Z. Hou" are spelled out. Nor does the dot on a Turkish i, or a Greek or Cyrillic letter whose capital looks like another alphabet's. Accents and middle initials do, so "J. Smith" and "J. A. Smith" aren't expanded.
+- A middle initial tells two names apart, so "J. Smith" and "J. A. Smith" aren't expanded.
 - Words are divided at spaces, so one that mixes scripts, such as "Wei-伟", stays whole. Georgian counts as a script without capitals. Digits, the ʻokina and Latin's click letters don't.
 - A parenthesis or a quote that has no partner leaves nothing out. If a pair opens in the given name and closes in the family name, neither is abbreviated.
 - Double quotes are around whole words if no letter or digit stands between either quote and the next space or parenthesis outside it. Single quotes and « » leave nothing out.

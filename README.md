@@ -80,6 +80,18 @@ Wherever a given or family name is abbreviated:
 - What it has in parentheses, or in double quotes around whole words, is left out along with the pair. Wide and curly ones count. So "Wei (伟)" "Wang" is listed as "W. Wang". If no letter or digit would be left, that part is printed as sent.
 - A word in a script without capitals is printed as sent, dots included, with a space between it and any word or initial beside it. So "Wei 伟" "Wang" is credited as "W. 伟 W.".
 
+Case, typeface, spaces, punctuation and invisible characters don't tell two printed names apart, so even "Y. Zhou" and "Y. Z. Hou" are spelled out. Nor does the dot on a Turkish i, or a comma below in place of a cedilla, so Ș matches Ş and Ț matches Ţ. Other accents do. These letters count as alike, as do their small forms, and **no others do,** however they look:
+
+| Alphabets | Letters, in that order |
+|-|-|
+| Latin, Greek, Cyrillic | A=Α=А, B=Β=В, E=Ε=Е, H=Η=Н, I=Ɪ=Ι=І=Ӏ, J=Ϳ=Ј, K=Κ=К, M=Μ=Ϻ=М, O=Ο=О, P=Ρ=Р, T=Τ=Т, X=Χ=Х, Y=Υ=У=Ү, Ɵ=Θ=Ѳ=Ө |
+| Latin, Greek | F=Ϝ, N=Ν, Z=Ζ, Þ=Ϸ, Ɔ=Ↄ=Ͻ, Ʃ=Σ, Ʌ=Λ, Ⱶ=Ͱ, Ꜿ=Ͽ |
+| Latin, Cyrillic | C=С, G=Ԍ, Q=Ԛ, S=Ѕ, V=Ѵ, W=Ԝ, Æ=Ӕ, Ƃ=Б, Ƅ=Ь, Ə=Ә, Ɛ=Ꜫ=Ԑ, Ɩ=Ꙇ, Ƨ=Ꙅ, Ʒ=Ӡ, Ƕ=Ԋ, Ⱨ=Ң, Ⱪ=Қ, Ꜧ=Ӈ, Ꝁ=Ҟ, Ꝏ=Ꚙ, Ɥ=Ч, Ꞓ=Є, Ɜ=З, Ç=Ҫ |
+| Greek, Cyrillic | Ͷ=И, Γ=Г, Π=П, Φ=Ф, Ψ=Ѱ |
+| Latin | Ð=Đ=Ɖ |
+
+The Greek Ϲ (U+03F9) is a form of Σ, so it matches that and not C.
+
 ## Author order
 
 A draft lists its *placed* authors, `person_ids`, as the lead gave them, and then the *alphabetical* ones, `alphabetical_ids`. Either list may be empty, and someone in both is placed. `GET /papers/:id` gives `alphabetical_from`, the first alphabetical author's position, counted from one, or leaves it out if there's none. A draft re-sorts itself after every edit and merge, and submitting fixes the order and `alphabetical_from`.

@@ -120,7 +120,9 @@ fn key_of(text: Str) -> Text {
   folded = significant(unicode.fold_full(unicode.nfkd(significant(text))))
 
   var key = ""
-  for char in folded.chars {
+
+  // Unicode doesn't decompose the Cyrillic twin of ç.
+  for char in folded.replace("ҫ", "c\u{327}").chars {
     is_dot_of_i = char == '\u{307}' and key.ends_with("i")  // Turkish capitalizes i as İ.
     if not is_dot_of_i { key.push_char(look_alike(char)) }
   }
@@ -142,29 +144,62 @@ fn significant(text: Str) -> Text {
   kept
 }
 
-// Gives one letter for the Latin, Greek and Cyrillic ones whose capitals look the same.
+// Gives one small letter for all those whose capitals look the same. README.md lists them.
 table look_alike(letter: Char) -> Char {
-  'α' or 'а'        => 'a'
-  'β' or 'в'        => 'b'
-  'с'               => 'c'
-  'ε' or 'е'        => 'e'
-  'η' or 'н'        => 'h'
-  'ι' or 'і' or 'ı' => 'i'
-  'ј'               => 'j'
-  'κ' or 'к'        => 'k'
-  'μ' or 'м'        => 'm'
-  'ν'               => 'n'
-  'ο' or 'о'        => 'o'
-  'ρ' or 'р'        => 'p'
-  'ѕ'               => 's'
-  'τ' or 'т'        => 't'
-  'χ' or 'х'        => 'x'
-  'υ' or 'у'        => 'y'
-  'ζ'               => 'z'
-  'г'               => 'γ'
-  'п'               => 'π'
-  'ф'               => 'φ'
-  else              => letter
+  'α' or 'а'                      => 'a'
+  'β' or 'в'                      => 'b'
+  'с'                             => 'c'
+  'ε' or 'е'                      => 'e'
+  'ϝ'                             => 'f'
+  'ԍ'                             => 'g'
+  'η' or 'н'                      => 'h'
+  'ɪ' or 'ι' or 'і' or 'ӏ' or 'ı' => 'i'
+  'ϳ' or 'ј'                      => 'j'
+  'κ' or 'к'                      => 'k'
+  'μ' or 'ϻ' or 'м'               => 'm'
+  'ν'                             => 'n'
+  'ο' or 'о'                      => 'o'
+  'ρ' or 'р'                      => 'p'
+  'ԛ'                             => 'q'
+  'ѕ'                             => 's'
+  'τ' or 'т'                      => 't'
+  'ѵ'                             => 'v'
+  'ԝ'                             => 'w'
+  'χ' or 'х'                      => 'x'
+  'υ' or 'у' or 'ү'               => 'y'
+  'ζ'                             => 'z'
+  'ӕ'                             => 'æ'
+  'đ' or 'ɖ'                      => 'ð'
+  'ϸ'                             => 'þ'
+  'б'                             => 'ƃ'
+  'ь'                             => 'ƅ'
+  'ↄ' or 'ͻ'                      => 'ɔ'
+  'ә'                             => 'ə'
+  'ꜫ' or 'ԑ'                      => 'ɛ'
+  'ꙇ'                             => 'ɩ'
+  'θ' or 'ѳ' or 'ө'               => 'ɵ'
+  'ꙅ'                             => 'ƨ'
+  'σ'                             => 'ʃ'
+  'ӡ'                             => 'ʒ'
+  'ԋ'                             => 'ƕ'
+  'λ'                             => 'ʌ'
+  'ң'                             => 'ⱨ'
+  'қ'                             => 'ⱪ'
+  'ͱ'                             => 'ⱶ'
+  'ӈ'                             => 'ꜧ'
+  'ͽ'                             => 'ꜿ'
+  'ҟ'                             => 'ꝁ'
+  'ꚙ'                             => 'ꝏ'
+  'ч'                             => 'ɥ'
+  'є'                             => 'ꞓ'
+  'з'                             => 'ɜ'
+  'и'                             => 'ͷ'
+  'г'                             => 'γ'
+  'п'                             => 'π'
+  'ф'                             => 'φ'
+  'ѱ'                             => 'ψ'
+  '\u{326}'                       => '\u{327}'  // A comma below looks like a cedilla.
+  else                            => letter
 }
 
 data Word { text: Text, stays_whole: Bool }
