@@ -98,3 +98,16 @@ test "initials that look the same are expanded" {
     expect_draft([("Émile", "Roy"), ("Eva", "Roy")], "É. Roy and E. Roy", ["É.R.", "E.R."])
   })
 }
+
+test "a suffix stays whole in a funding credit" {
+  with_server(() => {
+    expect_draft(
+      [("John", "Smith Jr."), ("John", "Smith"), ("Al", "Gray III"), ("Naoko", "Ii")],
+      "J. Smith Jr., J. Smith, A. Gray III and N. Ii",
+      ["J.S. Jr.", "J.S.", "A.G. III", "N.I."],
+    )
+    expect_draft([("John", "Smith Jr."), ("Jack", "Stone Jr.")], "J. Smith Jr. and J. Stone Jr.", [
+      "J. Smith Jr.", "J. Stone Jr.",
+    ])
+  })
+}
