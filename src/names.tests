@@ -169,6 +169,27 @@ test "each word without capitals is printed as sent, apart from its neighbors" (
     == [word_by_word(given + family, ""), "{word_by_word(given, " ")} {family.join(" ")}"]
 }
 
+test "a suffix follows the initials that the name would have without it" (seed: u64) {
+  var rng = random.new(seed)
+  given = draw_words(edit rng, words_with_capitals + words_without_capitals).join(" ")
+  family = draw_words(edit rng, words_with_capitals + words_without_capitals)
+  for suffix in ["Jr", "Jr.", "Sr", "Sr.", "II", "III", "IV"] {
+    expect texts_of(given, with_asides(edit rng, family + ["{suffix}"]))[0]
+      == "{texts_of(given, family.join(" "))[0]} {suffix}"
+  }
+}
+
+test "nothing else is a suffix" {
+  for word in ["JR", "jr.", "Jr..", "Jnr", "Junior", "SR", "I", "Ii", "iii", "III.", "V", "VI"] {
+    expect texts_of("Al", "Gray {word}")[0] == "A.G.{word[..1]}."
+  }
+
+  expect texts_of("Al", "III")[0] == "A.I." and texts_of("Al", "(Gray) III")[0] == "A.I."
+  expect texts_of("Al", "Gray Jr. Lee")[0] == "A.G.J.L."
+    and texts_of("Al", "Gray-Jr")[0] == "A.G.-J."
+  expect texts_of("Al Jr.", "Gray")[..2] == ["A.J.G.", "A. J. Gray"]
+}
+
 fn has_only_whole_pairs(text: Str) -> Bool {
   var depth = 0
   for char in text.chars {
