@@ -79,6 +79,7 @@ An author list has "J. Smith", and a funding credit "J.S.". Either is spelled ou
 Wherever a given or family name is abbreviated:
 - What it has in parentheses, or in double quotes around whole words, is left out along with the pair. Wide and curly ones count. So "Wei (伟)" "Wang" is listed as "W. Wang". If no letter or digit would be left, that part is printed as sent.
 - A word in a script without capitals is printed as sent, dots included, with a space between it and any word or initial beside it. So "Wei 伟" "Wang" is credited as "W. 伟 W.".
+- A suffix stays whole, after a space, as in "J.S. Jr.". It's exactly Jr, Jr., Sr, Sr., II, III or IV, as the last of two or more words left in a family name.
 
 Case, typeface, spaces, punctuation and invisible characters don't tell two printed names apart, so even "Y. Zhou" and "Y. Z. Hou" are spelled out. Nor does the dot on a Turkish i, or a comma below in place of a cedilla, so Ș matches Ş and Ț matches Ţ. Other accents do. These letters count as alike, as do their small forms, and **no others do,** however they look:
 

@@ -103,7 +103,7 @@ pub fn forms_of(name: Name) -> Forms {
   (given, family) = if asides.run_between(name.given, name.family) {
     (as_sent(name.given), as_sent(name.family))
   } else {
-    (words_of(name.given), words_of(name.family))
+    (words_of(name.given), with_suffix_whole(words_of(name.family)))
   }
 
   Forms {
@@ -219,6 +219,14 @@ fn has_script_without_capitals(word: Str) -> Bool {
     :georgian => unicode.is_letter(char)
     else => unicode.category(char) == :other_letter
   })
+}
+
+const suffixes: List<Text> = ["Jr", "Jr.", "Sr", "Sr.", "II", "III", "IV"]
+
+fn with_suffix_whole(take family: List<Word>) -> List<Word> {
+  last = family.size - 1
+  if family.size >= 2 and suffixes.has(family[last].text) { family[last].stays_whole = true }
+  family
 }
 
 fn as_sent(part: Str) -> List<Word> { [Word { text: part, stays_whole: true }] }
