@@ -111,3 +111,29 @@ test "a suffix stays whole in a funding credit" {
     ])
   })
 }
+
+fn correct(author: Colleague, paper: Str, given: Str, family: Str) {
+  expect author.client.put("{paper}/own-name", scenes.name_json(given, family)).status() == 204
+}
+
+test "a merged person isn't her own namesake" {
+  with_server(() => {
+    authors = funded([("Jane", "Roe"), ("J.", "Row"), ("Ann", "Young")])
+    (jane, paper) = (authors[0], scenes.confirmed_paper(authors))
+    expect jane.submit(paper) == 204
+    expect scenes.merge("people", authors[1].id, jane.id).status() == 204
+
+    correct(jane, paper, "Jane", "Roe")
+    expect_text(paper, "J. Roe, J. Roe and A. Young", ["J.R.", "J.R.", "A.Y."])
+
+    correct(jane, paper, "Amy", "Young")
+    expect_text(paper, "Amy Young, Amy Young and A. Young", ["Amy Young", "Amy Young", "A.Y."])
+
+    correct(jane, paper, "Ann", "Young")
+    expect_text(paper, "Ann Young, Ann Young and A. Young", [
+      "Ann Young (author 1)",
+      "Ann Young (author 2)",
+      "A.Y.",
+    ])
+  })
+}
