@@ -57,6 +57,18 @@ pub fn build(listed: [Profile]) -> Credits {
 pub fn Credits.with_corrected_name(self, ids: [PersonId], name: Name) -> Credits {
   claim only_renames(self, result, ids, name)
 
+  // Only other people's names make this one be spelled out or numbered.
+  spec own = names.forms_of(name)
+  claim every author in result.authors {
+    if ids.has(author.person_id) {
+      (author.printed.byline == own.short.text or fits_another(self, ids, own.short))
+        and (author.printed.in_funding == own.initials.text
+          or fits_another(self, ids, own.initials))
+        and ([own.initials.text, own.short.text, own.full.text].has(author.printed.in_funding)
+          or fits_another(self, ids, own.full))
+    }
+  }
+
   everyone = @authors.map(author => if ids.has(author.person_id) { name } else { author.name })
   forms = forms_of(everyone)
   authors = List.filled_by(@authors.size, at => {
@@ -89,6 +101,12 @@ pub spec fn only_renames(before: Credits, after: Credits, ids: [PersonId], name:
         now == was
       }
     }
+}
+
+spec fn fits_another(paper: Credits, ids: [PersonId], form: names.Form) -> Bool {
+  any other in paper.authors {
+    not ids.has(other.person_id) and names.forms_of(other.name).could_read_as(form)
+  }
 }
 
 fn forms_of(everyone: [Name]) -> List<names.Forms> { everyone.map(names.forms_of) }

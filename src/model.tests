@@ -291,12 +291,13 @@ fn Model.correct_name(edit self, at: Size, id: Int) {
   edit submitted = paper.submitted else return
   edit stored = submitted.credits
   own = stored.authors.map(author => person.ids.has(Int(author.person_id)))
-  everyone =
-    List.filled_by(own.size, entry => if own[entry] { name } else { stored.authors[entry].name })
+  others = stored.authors
+    .filter(author => not person.ids.has(Int(author.person_id)))
+    .map(author => author.name)
   for entry, is_own in own {
     if not is_own { continue }
     stored.authors[entry].name = name
-    stored.authors[entry].printed = plain_credits.printed(everyone, entry)
+    stored.authors[entry].printed = plain_credits.printed(name, entry, others)
   }
 }
 

@@ -86,14 +86,14 @@ fn is_ambiguous(authors: [Forms], at: Size, form: Form) -> Bool {
   claim result == could_be_another(authors, at, form)
 
   for other, forms in authors {
-    if other != at and forms.has_key(form.key) { return true }
+    if other != at and forms.could_read_as(form) { return true }
   }
 
   false
 }
 
-fn Forms.has_key(self, key: Str) -> Bool {
-  key == @initials.key or key == @short.key or key == @full.key
+pub fn Forms.could_read_as(self, form: Form) -> Bool {
+  form.key == @initials.key or form.key == @short.key or form.key == @full.key
 }
 
 fn with_position(own: Forms, at: Size) -> Text { "{own.full.text} (author {at + 1})" }

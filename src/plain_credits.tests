@@ -20,9 +20,9 @@ fn spellings(name: Name) -> List<Text> {
   ["{given[..1]}.{family[..1]}.", "{given[..1]}. {family}", "{given} {family}"]
 }
 
-pub fn printed(everyone: [Name], at: Size) -> Printed {
-  own = spellings(everyone[at])
-  taken = (everyone[..at] + everyone[at + 1..]).flat_map(spellings).map(text => text.lower_ascii())
+pub fn printed(name: Name, at: Size, other_people: [Name]) -> Printed {
+  own = spellings(name)
+  taken = other_people.flat_map(spellings).map(text => text.lower_ascii())
   free = own.filter(text => not taken.has(text.lower_ascii()))
   Printed {
     byline: if free.has(own[1]) { own[1] } else { own[2] },
@@ -37,7 +37,11 @@ pub fn credits_of(people: [Profile]) -> Credits {
     authors: List.filled_by(people.size, at => Author {
       person_id: people[at].id,
       name: people[at].name,
-      printed: printed(people.map(person => person.name), at),
+      printed: printed(
+        people[at].name,
+        at,
+        (people[..at] + people[at + 1..]).map(other => other.name),
+      ),
       marks: people[at].affiliations.map(own => 1 + (institutions.find(own) else panic("listed"))),
     }),
     affiliations: List.filled_by(institutions.size, at => {
