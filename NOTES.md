@@ -49,6 +49,6 @@
 - A merged person has confirmed if either half's confirmation still stands, even if the other half had just lost its place.
 - A merge can't be undone. A duplicate's id then stands for the one that was kept, except in another merge, a new token or an institution's edit, which need the current id.
 - A submitted paper's title, lead and confirmations are fixed too, and its credits keep the ids that they were submitted with. Its `lead_id` follows a merge.
-- A submitted paper keeps both halves of a duplicate, and the merged person's name correction changes both.
+- A submitted paper keeps both halves of a duplicate, and the merged person's name correction changes both. Only other people's names make hers be spelled out or numbered.
 - A name correction is for one paper, and leaves the profile alone. It never changes how a co-author is printed, so if Jane Fry becomes Jane Smith, John Smith's grant stays credited to "J.S.".
 - `/healthz` answers 200 even while the database is away, when other routes answer 503.

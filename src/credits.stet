@@ -4,7 +4,7 @@ import ./affiliations { Affiliation }
 import ./appearances { are_first_appearances, first_appearances }
 import ./funding
 import ./names
-import ./team { Name, PersonId, Profile }
+import ./team { Name, Person, PersonId, Profile }
 
 pub data Author is Json {
   person_id: PersonId,
@@ -24,7 +24,7 @@ pub fn build(listed: [Profile]) -> Credits {
   proved require team.are_consistent(listed)
   claim describe(result, first_appearances(listed))
   claim every at, author in result.authors {
-    author.printed == names.printed(forms_of(names_in(result.authors)), at)
+    author.printed == names.printed(entries_of(people_in(result.authors)), at)
   }
 
   // A merged person appears once, in the earlier of their positions.
@@ -38,13 +38,13 @@ pub fn build(listed: [Profile]) -> Credits {
   claim have_no_repeats(result) by { nothing_repeats(result, first_appearances(listed)) }
 
   people = first_appearances(listed)
-  forms = forms_of(people.map(person => person.name))
+  entries = entries_of(people.map(person => Person { id: person.id, name: person.name }))
   numbering = affiliations.number(people.map(person => person.affiliations))
   Credits {
     authors: List.filled_by(people.size, at => Author {
       person_id: people[at].id,
       name: people[at].name,
-      printed: names.printed(forms, at),
+      printed: names.printed(entries, at),
       marks: numbering.marks[at],
     }),
     affiliations: numbering.affiliations,
@@ -69,23 +69,29 @@ pub fn Credits.with_corrected_name(self, ids: [PersonId], name: Name) -> Credits
     }
   }
 
-  everyone = @authors.map(author => if ids.has(author.person_id) { name } else { author.name })
-  forms = forms_of(everyone)
+  entries = @entries_after_correction(ids, name)
   authors = List.filled_by(@authors.size, at => {
     author = @authors[at]
     if ids.has(author.person_id) {
-      Author { ..author, name, printed: names.printed(forms, at) }
+      Author { ..author, name, printed: names.printed(entries, at) }
     } else {
       author
     }
   })
 
-  prove names_in(authors) == everyone
   Credits { ..self, authors }
 }
 
-// Whether the entries for `ids` now have `name`, printed as a draft of these authors would print
-// it, and nothing else has changed.
+fn Credits.entries_after_correction(self, ids: [PersonId], name: Name) -> List<names.Entry> {
+  @authors.map(author => if ids.has(author.person_id) {
+    names.Entry { person: ids[0], forms: names.forms_of(name) }
+  } else {
+    names.Entry { person: author.person_id, forms: names.forms_of(author.name) }
+  })
+}
+
+// Whether the entries for `ids` now have `name`, printed by a draft's rules as one person's, and
+// nothing else has changed.
 pub spec fn only_renames(before: Credits, after: Credits, ids: [PersonId], name: Name) -> Bool {
   after.affiliations == before.affiliations
     and after.funding == before.funding
@@ -96,7 +102,7 @@ pub spec fn only_renames(before: Credits, after: Credits, ids: [PersonId], name:
         now.name == name
           and now.person_id == was.person_id
           and now.marks == was.marks
-          and now.printed == names.printed(forms_of(names_in(after.authors)), at)
+          and now.printed == names.printed(before.entries_after_correction(ids, name), at)
       } else {
         now == was
       }
@@ -109,9 +115,13 @@ spec fn fits_another(paper: Credits, ids: [PersonId], form: names.Form) -> Bool 
   }
 }
 
-fn forms_of(everyone: [Name]) -> List<names.Forms> { everyone.map(names.forms_of) }
+fn entries_of(people: [Person]) -> List<names.Entry> {
+  people.map(person => names.Entry { person: person.id, forms: names.forms_of(person.name) })
+}
 
-spec fn names_in(authors: [Author]) -> [Name] { authors.map(author => author.name) }
+spec fn people_in(authors: [Author]) -> [Person] {
+  authors.map(author => Person { id: author.person_id, name: author.name })
+}
 
 spec fn describe(credits: Credits, people: [Profile]) -> Bool {
   credits.authors.size == people.size

@@ -3,7 +3,7 @@ import json { Json }
 import unicode
 import ./asides
 import ./lines
-import ./team { Name }
+import ./team { Name, PersonId }
 
 // `key` is equal for texts that a reader couldn't tell apart, such as "J.-P. Roy" and "J. P. ROY".
 pub type Form { pub readonly text: Text, key: Text }
@@ -12,39 +12,39 @@ pub type Form { pub readonly text: Text, key: Text }
 // The ways to print one name: "J.S.", "J. Smith" and "Jane Smith".
 pub data Forms { initials: Form, short: Form, full: Form }
 
+// One place in an author list. A submitted paper has two for someone whose duplicate was on it.
+pub data Entry { person: PersonId, forms: Forms }
+
 // How one paper prints a name, in its author list and in its funding credits.
 pub data Printed is Json { byline: Text, in_funding: Text }
 
 // Returns the shortest forms of the name at `at` that fit none of the co-authors. An author list
 // always has the family name. Only their positions tell namesakes apart.
-pub fn printed(authors: [Forms], at: Size) -> Printed {
+pub fn printed(authors: [Entry], at: Size) -> Printed {
   require at < authors.size
+  spec forms = authors[at].forms
   claim result.byline
-    == if could_be_another(authors, at, authors[at].short) {
-      authors[at].full.text
-    } else {
-      authors[at].short.text
-    }
+    == if could_be_another(authors, at, forms.short) { forms.full.text } else { forms.short.text }
 
   // A funding credit without a position can only mean one author.
-  claim result.in_funding == with_position(authors[at], at)
-    or means_only(authors, at, authors[at].initials, result.in_funding)
-    or means_only(authors, at, authors[at].short, result.in_funding)
-    or means_only(authors, at, authors[at].full, result.in_funding)
+  claim result.in_funding == with_position(forms, at)
+    or means_only(authors, at, forms.initials, result.in_funding)
+    or means_only(authors, at, forms.short, result.in_funding)
+    or means_only(authors, at, forms.full, result.in_funding)
 
   // It has the first of those that will do.
   claim result.in_funding
-    == if not could_be_another(authors, at, authors[at].initials) {
-      authors[at].initials.text
-    } else if not could_be_another(authors, at, authors[at].short) {
-      authors[at].short.text
-    } else if not could_be_another(authors, at, authors[at].full) {
-      authors[at].full.text
+    == if not could_be_another(authors, at, forms.initials) {
+      forms.initials.text
+    } else if not could_be_another(authors, at, forms.short) {
+      forms.short.text
+    } else if not could_be_another(authors, at, forms.full) {
+      forms.full.text
     } else {
-      "{authors[at].full.text} (author {at + 1})"
+      "{forms.full.text} (author {at + 1})"
     }
 
-  own = authors[at]
+  own = authors[at].forms
   byline = if is_ambiguous(authors, at, own.short) { own.full } else { own.short }
   in_funding = if not is_ambiguous(authors, at, own.initials) {
     own.initials.text
@@ -57,39 +57,36 @@ pub fn printed(authors: [Forms], at: Size) -> Printed {
   Printed { byline: byline.text, in_funding }
 }
 
-// Two entries of an author list look the same only if neither has anything left to spell out.
-pub proof fn abbreviations_differ(authors: [Forms], one: Size, other: Size) {
-  require one < authors.size, other < authors.size, one != other
+// Two people's entries look the same only if neither has anything left to spell out.
+pub proof fn abbreviations_differ(authors: [Entry], one: Size, other: Size) {
+  require one < authors.size, other < authors.size, authors[one].person != authors[other].person
   claim if printed(authors, one).byline == printed(authors, other).byline {
-    authors[one].full.text == authors[other].full.text
+    authors[one].forms.full.text == authors[other].forms.full.text
   }
 
   claim if key_of(printed(authors, one).byline) == key_of(printed(authors, other).byline) {
-    authors[one].full.key == authors[other].full.key
+    authors[one].forms.full.key == authors[other].forms.full.key
   }
 }
 
-spec fn could_be_another(authors: [Forms], at: Int, form: Form) -> Bool {
+spec fn could_be_another(authors: [Entry], at: Int, form: Form) -> Bool {
   any other in 0..authors.size {
-    other != at
-      and (authors[other].initials.key == form.key
-        or authors[other].short.key == form.key
-        or authors[other].full.key == form.key)
+    authors[other].person != authors[at].person
+      and (authors[other].forms.initials.key == form.key
+        or authors[other].forms.short.key == form.key
+        or authors[other].forms.full.key == form.key)
   }
 }
 
-spec fn means_only(authors: [Forms], at: Int, form: Form, text: Text) -> Bool {
+spec fn means_only(authors: [Entry], at: Int, form: Form, text: Text) -> Bool {
   text == form.text and not could_be_another(authors, at, form)
 }
 
-fn is_ambiguous(authors: [Forms], at: Size, form: Form) -> Bool {
+fn is_ambiguous(authors: [Entry], at: Size, form: Form) -> Bool {
+  require at < authors.size
   claim result == could_be_another(authors, at, form)
 
-  for other, forms in authors {
-    if other != at and forms.could_read_as(form) { return true }
-  }
-
-  false
+  authors.any(other => other.person != authors[at].person and other.forms.could_read_as(form))
 }
 
 pub fn Forms.could_read_as(self, form: Form) -> Bool {

@@ -133,7 +133,7 @@ test "a merged person corrects the entries that were submitted under any of thei
     expect merge("people", twin.id, ann.id).status() == 204
 
     for paper in [alone, both] { expect correct(ann.client, paper, "Ann", "Fry") == 204 }
-    expect byline(alone) == "A. Fry" and byline(both) == "Ann Fry and Ann Fry"
+    expect byline(alone) == "A. Fry" and byline(both) == "A. Fry and A. Fry"
   })
 }
 
