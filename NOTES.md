@@ -1,7 +1,7 @@
 # Notes
 
 ## Open questions
-- **Should papers that were submitted before marks were sorted get the new style too?** Here they don't, because rule 5 says that a submitted paper's text never changes. So one that read "[13,6,15]" still does, and its lead still has to retype that.
+- **Should a merged person's two entries on a submitted paper share one credit?** Here they don't, because she keeps both entries. So a grant that both held goes to "J.R. and J.R.", and if a co-author has her very name, each of her entries is numbered by its own position.
 
 ## Rules that must always hold
 1. My affiliation marks point to my institutions, which are numbered from one in order of first appearance, with no gaps, repeats or unused entries.
@@ -31,7 +31,7 @@
 - An abbreviation skips a given name such as "-", which has no letter, digit or pair.
 - In `credits`, an author's `marks` has every number, in the order of their own affiliations, so the first is their main institution.
 - `text.authors` prints marks from lowest to highest, with no spaces. Each run is as long as it can be, and one of three or more is its first and last with a hyphen, as in "[1-3,5,6]". An author with no affiliation has no brackets.
-- A submitted paper keeps the style of marks that it was submitted with, even after a name correction.
+- A submitted paper keeps the style of marks that it was submitted with, even after a name correction. It keeps each name as it was printed then, faults and all, until that author sends a correction, which may be the same name.
 - A draft credits all of each author's current affiliations and grants.
 - A funder is an institution, and is merged as one. Two grants are the same if their funders are, and their award numbers match exactly.
 - Something that's sent twice in a list counts once, in its earlier place, even if one of the two has a merged duplicate's id.

@@ -1,8 +1,11 @@
 // How the server lists and credits whole teams, each of whose authors holds one grant.
 import json
 import keys
+import server/db
 import server/scenarios
+import server/test_db
 import ./credits { Credits }
+import ./names { Printed }
 import ./scenes { Colleague, add_institution, add_member, admin, byline, start_paper, with_server }
 
 with scenarios
@@ -135,5 +138,34 @@ test "a merged person isn't her own namesake" {
       "Ann Young (author 2)",
       "A.Y.",
     ])
+  })
+}
+
+// Stores the first paper as an earlier release did, with each author's byline and funding credit.
+fn submitted_earlier(authors: [Colleague], as_printed: [(Str, Str)]) -> Text {
+  paper = scenes.confirmed_paper(authors)
+  var stored = json.decode<Credits>(admin().get(paper).json_at("credits"))
+  for at, (byline, in_funding) in as_printed {
+    stored.authors[at].printed = Printed { byline, in_funding }
+  }
+
+  with db.Pool = db.new_pool(), db.Db = test_db.of_scene() {
+    expect db.execute(
+      "insert into submission (paper_id, credits) values (1, {json.AsText(stored)})"
+    ) == 1
+  }
+
+  paper
+}
+
+test "an earlier submission keeps its faults, except in a name that its author corrects" {
+  with_server(() => {
+    authors = funded([("Wei (伟)", "Wang"), ("राम कुमार", "शर्मा")])
+    paper =
+      submitted_earlier(authors, [("W. 伟) Wang", "W.伟)W."), ("राम कुमार शर्मा", "रामकुमारशर्मा")])
+    expect_text(paper, "W. 伟) Wang and राम कुमार शर्मा", ["W.伟)W.", "रामकुमारशर्मा"])
+
+    correct(authors[0], paper, "Wei (伟)", "Wang")
+    expect_text(paper, "W. Wang and राम कुमार शर्मा", ["W.W.", "रामकुमारशर्मा"])
   })
 }
