@@ -169,3 +169,20 @@ test "an earlier submission keeps its faults, except in a name that its author c
     expect_text(paper, "W. Wang and राम कुमार शर्मा", ["W.W.", "रामकुमारशर्मा"])
   })
 }
+
+test "a correction doesn't take what an earlier submission prints for someone else" {
+  with_server(() => {
+    authors = funded([("Robert (Bob)", "Fry"), ("John", "Smith Jr."), ("Ann", "Young")])
+    paper = submitted_earlier(authors, [("R. B. Fry", "R.B.F."), ("J. Smith Jr.", "J.S.J.")])
+
+    correct(authors[2], paper, "Rita Beth", "Fry")
+    expect_text(paper, "R. B. Fry, J. Smith Jr. and Rita Beth Fry", [
+      "R.B.F.", "J.S.J.", "Rita Beth Fry",
+    ])
+
+    correct(authors[2], paper, "Jo Sue", "Jones")
+    expect_text(paper, "R. B. Fry, J. Smith Jr. and J. S. Jones", [
+      "R.B.F.", "J.S.J.", "J. S. Jones",
+    ])
+  })
+}
