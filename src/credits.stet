@@ -69,6 +69,17 @@ pub fn Credits.with_corrected_name(self, ids: [PersonId], name: Name) -> Credits
     }
   }
 
+  // Whichever rules printed the others, this name is spelled out before it can be taken for theirs.
+  claim every at, author in result.authors {
+    every other in result.authors {
+      if ids.has(author.person_id) and not ids.has(other.person_id) {
+        (author.printed.byline == own.full.text or not other.printed.shows(author.printed.byline))
+          and (author.printed.in_funding == names.with_position(own, at)
+            or not other.printed.shows(author.printed.in_funding))
+      }
+    }
+  }
+
   entries = @entries_after_correction(ids, name)
   authors = List.filled_by(@authors.size, at => {
     author = @authors[at]

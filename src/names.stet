@@ -18,6 +18,10 @@ pub data Entry { person: PersonId, forms: Forms }
 // How one paper prints a name, in its author list and in its funding credits.
 pub data Printed is Json { byline: Text, in_funding: Text }
 
+pub spec fn Printed.shows(self, text: Text) -> Bool {
+  key_of(text) == key_of(@byline) or key_of(text) == key_of(@in_funding)
+}
+
 // Returns the shortest forms of the name at `at` that fit none of the co-authors. An author list
 // always has the family name. Only their positions tell namesakes apart.
 pub fn printed(authors: [Entry], at: Size) -> Printed {
@@ -93,7 +97,7 @@ pub fn Forms.could_read_as(self, form: Form) -> Bool {
   form.key == @initials.key or form.key == @short.key or form.key == @full.key
 }
 
-fn with_position(own: Forms, at: Size) -> Text { "{own.full.text} (author {at + 1})" }
+pub fn with_position(own: Forms, at: Size) -> Text { "{own.full.text} (author {at + 1})" }
 
 pub fn forms_of(name: Name) -> Forms {
   // Abbreviating either part would leave the other with half of the pair.
