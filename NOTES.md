@@ -51,4 +51,5 @@
 - A submitted paper's title, lead and confirmations are fixed too, and its credits keep the ids that they were submitted with. Its `lead_id` follows a merge.
 - A submitted paper keeps both halves of a duplicate, and the merged person's name correction changes both. Only other people's names make hers be spelled out or numbered.
 - A name correction is for one paper, and leaves the profile alone. It never changes how a co-author is printed, so if Jane Fry becomes Jane Smith, John Smith's grant stays credited to "J.S.".
+- A corrected name is spelled out if it matches a co-author's by today's rules, or as that paper prints it.
 - `/healthz` answers 200 even while the database is away, when other routes answer 503.

@@ -90,15 +90,30 @@ pub fn Credits.with_corrected_name(self, ids: [PersonId], name: Name) -> Credits
     }
   })
 
+  prove every at, author in @authors {
+    if ids.has(author.person_id) {
+      entries[at].forms == own
+        and names.could_be_another(entries, at, own.initials)
+          == fits_another(self, ids, own.initials)
+        and names.could_be_another(entries, at, own.short) == fits_another(self, ids, own.short)
+        and names.could_be_another(entries, at, own.full) == fits_another(self, ids, own.full)
+    }
+  } by {
+    others_are_the_rivals(self, ids, name, at, own.initials)
+    others_are_the_rivals(self, ids, name, at, own.short)
+    others_are_the_rivals(self, ids, name, at, own.full)
+  }
+
   Credits { ..self, authors }
 }
 
 fn Credits.entries_after_correction(self, ids: [PersonId], name: Name) -> List<names.Entry> {
-  @authors.map(author => if ids.has(author.person_id) {
-    names.Entry { person: ids[0], forms: names.forms_of(name) }
-  } else {
-    names.Entry { person: author.person_id, forms: names.forms_of(author.name) }
-  })
+  @authors.map(author => author.entry_after_correction(ids, name))
+}
+
+fn Author.entry_after_correction(self, ids: [PersonId], name: Name) -> names.Entry {
+  if not ids.has(@person_id) { return names.Entry.submitted(@person_id, @name, @printed) }
+  names.Entry { person: ids[0], forms: names.forms_of(name) }
 }
 
 // Whether the entries for `ids` now have `name`, printed by a draft's rules as one person's, and
@@ -122,7 +137,37 @@ pub spec fn only_renames(before: Credits, after: Credits, ids: [PersonId], name:
 
 spec fn fits_another(paper: Credits, ids: [PersonId], form: names.Form) -> Bool {
   any other in paper.authors {
-    not ids.has(other.person_id) and names.forms_of(other.name).could_read_as(form)
+    not ids.has(other.person_id)
+      and (names.forms_of(other.name).could_read_as(form) or other.printed.shows(form.text))
+  }
+}
+
+proof fn others_are_the_rivals(
+  paper: Credits,
+  ids: [PersonId],
+  name: Name,
+  at: Size,
+  form: names.Form,
+) {
+  require at < paper.authors.size, ids.has(paper.authors[at].person_id)
+  claim names.could_be_another(paper.entries_after_correction(ids, name), at, form)
+    == fits_another(paper, ids, form)
+
+  entries = paper.entries_after_correction(ids, name)
+  prove entries.size == paper.authors.size
+  prove every i, other in paper.authors {
+    (entries[i].person == entries[at].person) == ids.has(other.person_id)
+  }
+
+  prove every i, other in paper.authors {
+    ids.has(other.person_id)
+      or entries[i] == names.Entry.submitted(other.person_id, other.name, other.printed)
+  }
+
+  prove every i, other in paper.authors {
+    ids.has(other.person_id)
+      or entries[i].could_read_as(form)
+        == (names.forms_of(other.name).could_read_as(form) or other.printed.shows(form.text))
   }
 }
 

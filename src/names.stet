@@ -13,7 +13,30 @@ pub type Form { pub readonly text: Text, key: Text }
 pub data Forms { initials: Form, short: Form, full: Form }
 
 // One place in an author list. A submitted paper has two for someone whose duplicate was on it.
-pub data Entry { person: PersonId, forms: Forms }
+// `stored` is how such a paper goes on printing the name, which today's rules may not give.
+pub data Entry { person: PersonId, forms: Forms, stored: List<Form> = [] }
+
+pub fn Entry.submitted(person: PersonId, name: Name, as_printed: Printed) -> Entry {
+  claim result.person == person and result.forms == forms_of(name)
+  claim every form: Form {
+    result.could_read_as(form)
+      == (forms_of(name).could_read_as(form) or as_printed.shows(form.text))
+  }
+
+  forms = forms_of(name)
+  Entry {
+    person,
+    forms,
+    stored: [forms.form_for(as_printed.byline), forms.form_for(as_printed.in_funding)],
+  }
+}
+
+// Keys are slow to make, and a stored text is nearly always one of these.
+fn Forms.form_for(self, text: Str) -> Form {
+  claim result.text == text
+
+  [@initials, @short, @full].first_where(form => form.text == text) else form_of(text)
+}
 
 // How one paper prints a name, in its author list and in its funding credits.
 pub data Printed is Json { byline: Text, in_funding: Text }
@@ -73,12 +96,13 @@ pub proof fn abbreviations_differ(authors: [Entry], one: Size, other: Size) {
   }
 }
 
-spec fn could_be_another(authors: [Entry], at: Int, form: Form) -> Bool {
+pub spec fn could_be_another(authors: [Entry], at: Int, form: Form) -> Bool {
   any other in 0..authors.size {
     authors[other].person != authors[at].person
       and (authors[other].forms.initials.key == form.key
         or authors[other].forms.short.key == form.key
-        or authors[other].forms.full.key == form.key)
+        or authors[other].forms.full.key == form.key
+        or any stored in authors[other].stored { stored.key == form.key })
   }
 }
 
@@ -90,11 +114,15 @@ fn is_ambiguous(authors: [Entry], at: Size, form: Form) -> Bool {
   require at < authors.size
   claim result == could_be_another(authors, at, form)
 
-  authors.any(other => other.person != authors[at].person and other.forms.could_read_as(form))
+  authors.any(other => other.person != authors[at].person and other.could_read_as(form))
 }
 
 pub fn Forms.could_read_as(self, form: Form) -> Bool {
   form.key == @initials.key or form.key == @short.key or form.key == @full.key
+}
+
+pub fn Entry.could_read_as(self, form: Form) -> Bool {
+  @forms.could_read_as(form) or @stored.any(stored => stored.key == form.key)
 }
 
 pub fn with_position(own: Forms, at: Size) -> Text { "{own.full.text} (author {at + 1})" }
