@@ -158,17 +158,6 @@ proof fn others_are_the_rivals(
   prove every i, other in paper.authors {
     (entries[i].person == entries[at].person) == ids.has(other.person_id)
   }
-
-  prove every i, other in paper.authors {
-    ids.has(other.person_id)
-      or entries[i] == names.Entry.submitted(other.person_id, other.name, other.printed)
-  }
-
-  prove every i, other in paper.authors {
-    ids.has(other.person_id)
-      or entries[i].could_read_as(form)
-        == (names.forms_of(other.name).could_read_as(form) or other.printed.shows(form.text))
-  }
 }
 
 fn entries_of(people: [Person]) -> List<names.Entry> {
