@@ -1,15 +1,15 @@
 // An aside is what a name has in parentheses, or in double quotes around whole words.
-import unicode
 import ./lines
 
-// The byte offsets of a pair's two halves.
+// Where a pair's two halves are, counted in characters.
 data Pair { first: Size, last: Size }
 
 // Leaves out each aside along with its pair. A parenthesis or a quote that has no partner stays.
 pub fn left_out_of(text: Str) -> Text {
-  pairs = pairs_in(text)
+  chars = text.char_list()
+  pairs = pairs_in(chars)
   var kept = ""
-  for (at, char) in unicode.char_indices(text) {
+  for at, char in chars {
     if not pairs.any(pair => pair.first <= at <= pair.last) { kept.push_char(char) }
   }
 
@@ -18,23 +18,41 @@ pub fn left_out_of(text: Str) -> Text {
 
 // Whether an aside begins in `given` and ends in `family`.
 pub fn run_between(given: Str, family: Str) -> Bool {
-  pairs_in("{given} {family}").any(pair => pair.first < given.size < pair.last)
+  space = given.char_count()
+  pairs_in("{given} {family}".char_list()).any(pair => pair.first < space < pair.last)
 }
 
-// Parentheses and quotes are paired separately, so pairs may overlap, as in `"a (b" c)`.
-fn pairs_in(text: Str) -> List<Pair> {
-  var pairs = List<Pair>(), parentheses = List<Size>(), quotes = List<Size>()
-  for (at, char) in unicode.char_indices(text) {
-    match role(char) {
-      :opens => parentheses.push(at)
-      :closes => if parentheses.pop() is some(first) { pairs.push(Pair { first, last: at }) }
-      :quote => if ends_word(text, at) and quotes.pop() is some(first) {
-        pairs.push(Pair { first, last: at })
-      } else if begins_word(text, at) {
-        quotes.push(at)
-      }
-      :other => {}
+// The two kinds are paired separately, so they may overlap, as in `"a (b" c)`.
+fn pairs_in(chars: [Char]) -> List<Pair> { parentheses_in(chars) + quotes_in(chars) }
+
+fn parentheses_in(chars: [Char]) -> List<Pair> {
+  var pairs = List<Pair>(), opened = List<Size>()
+  for at, char in chars {
+    if role(char) == :opens { opened.push(at) }
+    if role(char) == :closes and opened.pop() is some(first) {
+      pairs.push(Pair { first, last: at })
     }
+  }
+
+  pairs
+}
+
+// A quote with letters on both sides, as in the Hebrew כ"ץ, neither opens nor closes a pair.
+fn quotes_in(chars: [Char]) -> List<Pair> {
+  var pairs = List<Pair>(), opened = List<Size>(), start = 0
+  for word in chars.split_where(char => char.is_space() or role(char) is :opens | :closes) {
+    first_letter = word.find_where(lines.is_visible_letter_or_digit) else word.size
+    last_letter = word.find_last_where(lines.is_visible_letter_or_digit) else -1
+    for at, char in word {
+      if role(char) != :quote { continue }
+      if at > last_letter and opened.pop() is some(first) {
+        pairs.push(Pair { first, last: start + at })
+      } else if at < first_letter {
+        opened.push(start + at)
+      }
+    }
+
+    start += word.size + 1
   }
 
   pairs
@@ -49,16 +67,3 @@ table role(char: Char) -> Role {
   '"' or '\u{ff02}' or '“' or '”' or '„' or '\u{201f}' => :quote
   else                                      => :other
 }
-
-// A quote with letters on both sides, as in the Hebrew כ"ץ, neither begins nor ends a word.
-fn begins_word(text: Str, at: Size) -> Bool {
-  (_, before) = unicode.split_suffix_where(text[..at], is_within_word)
-  not lines.has_visible_letter_or_digit(before)
-}
-
-fn ends_word(text: Str, at: Size) -> Bool {
-  (after, _) = unicode.split_prefix_where(text[at..], is_within_word)
-  not lines.has_visible_letter_or_digit(after)
-}
-
-fn is_within_word(char: Char) -> Bool { not char.is_space() and role(char) is :quote | :other }

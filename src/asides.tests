@@ -1,3 +1,5 @@
+import unicode
+
 test left_out_of {
   "Wei (伟)"          => "Wei "
   "Wei（伟）Ming"     => "WeiMing"

@@ -17,12 +17,8 @@ fn is_printable(text: Str) -> Bool {
 
 pub fn is_letter_or_digit(char: Char) -> Bool { unicode.is_letter(char) or unicode.is_digit(char) }
 
-pub fn has_visible_letter_or_digit(text: Str) -> Bool {
-  for char in text.chars {
-    if is_letter_or_digit(char) and not is_invisible(char) { return true }
-  }
-
-  false
+pub fn is_visible_letter_or_digit(char: Char) -> Bool {
+  is_letter_or_digit(char) and not is_invisible(char)
 }
 
 pub fn visible(text: Str) -> Text { unicode.split_where(text, is_invisible).join("") }

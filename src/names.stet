@@ -236,7 +236,10 @@ data Word { text: Text, stays_whole: Bool }
 // Returns what an abbreviation keeps of a given or a family name.
 fn words_of(part: Str) -> List<Word> {
   left = asides.left_out_of(part)
-  if left != part and not lines.has_visible_letter_or_digit(left) { return as_sent(part) }
+  if left != part and not left.char_list().any(lines.is_visible_letter_or_digit) {
+    return as_sent(part)
+  }
+
   unicode.words(left).map(text => Word { text, stays_whole: has_script_without_capitals(text) })
 }
 

@@ -156,6 +156,19 @@ def largest_paper():
     assert (submitted["credits"], submitted["text"]) == (draft["credits"], draft["text"])
 
 
+def names_full_of_pairs():
+    team = at_once(lambda n: Member("A" + "（＂）" * 66, f"{n:04} " + "＂" * 195), range(500))
+    paper, lead = confirmed_paper(team), team[0]
+    draft = timed("read names full of pairs", lambda: lead.call("GET", paper))
+    credited = [author["printed"]["in_funding"] for author in draft["credits"]["authors"]]
+    assert credited == [f"A.{n:04}" for n in range(500)]
+
+    lead.call("POST", f"{paper}/submission")
+    name = draft["credits"]["authors"][0]["name"]
+    timed("correct one of those", lambda: lead.call("PUT", f"{paper}/own-name", name))
+    assert lead.call("GET", paper)["text"] == draft["text"]
+
+
 with open("server.log", "w") as log:
     server = subprocess.Popen(
         [os.environ["PROGRAM"]], env={**os.environ, "ADMIN_TOKEN": ADMIN}, stderr=log
@@ -164,6 +177,7 @@ try:
     wait_until_up()
     timed("eighty authors", eighty_at_once)
     timed("the largest paper", largest_paper)
+    names_full_of_pairs()
 finally:
     server.terminate()
     server.wait()
