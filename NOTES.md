@@ -31,7 +31,7 @@
 - An abbreviation skips a given name such as "-", which has no letter, digit or pair.
 - In `credits`, an author's `marks` has every number, in the order of their own affiliations, so the first is their main institution.
 - `text.authors` prints marks from lowest to highest, with no spaces. Each run is as long as it can be, and one of three or more is its first and last with a hyphen, as in "[1-3,5,6]". An author with no affiliation has no brackets.
-- A submitted paper keeps the style of marks that it was submitted with, even after a name correction. It keeps each name as it was printed then, faults and all, until that author sends a correction, which may be the same name.
+- A submitted paper keeps the style of marks that it was submitted with, even after a name correction.
 - A draft credits all of each author's current affiliations and grants.
 - A funder is an institution, and is merged as one. Two grants are the same if their funders are, and their award numbers match exactly.
 - Something that's sent twice in a list counts once, in its earlier place, even if one of the two has a merged duplicate's id.

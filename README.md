@@ -93,6 +93,8 @@ Case, typeface, spaces, punctuation and invisible characters don't tell two prin
 
 The Greek Ϲ (U+03F9) is a form of Σ, so it matches that and not C.
 
+A submitted paper keeps each name as it was printed then, even if these rules would print it differently. An author who sends a correction, even of the same name, has only their own name printed by these rules.
+
 ## Author order
 
 A draft lists its *placed* authors, `person_ids`, as the lead gave them, and then the *alphabetical* ones, `alphabetical_ids`. Either list may be empty, and someone in both is placed. `GET /papers/:id` gives `alphabetical_from`, the first alphabetical author's position, counted from one, or leaves it out if there's none. A draft re-sorts itself after every edit and merge, and submitting fixes the order and `alphabetical_from`.
@@ -120,9 +122,9 @@ A submitted paper's text doesn't change. So one that was submitted before this s
 |-|-|-|
 | 1 | A draft's affiliations are numbered from one in order of first appearance, with no gaps, repeats or unused entries. An author's `marks` point to exactly their institutions, once each and in their order. | |
 | 2 | Each author is on a draft once, in the earliest of their places if they have any. Nobody else is lost or reordered. | Joining two merged profiles. |
-| 3 | A draft spells a name out just when its short form matches a co-author's name, so two entries match only if the full names do. A funding credit uses the first of "J.S.", "J. Smith" and "Jane Smith" that matches no co-author, or else adds the author's position. | Making those three forms, and deciding which spellings match. So it isn't proved that a reader can tell two authors apart, and REVIEWS.md has cases where they can't. |
+| 3 | A draft spells a name out just when its short form matches a co-author's name, so two entries match only if the full names do. A funding credit uses the first of "J.S.", "J. Smith" and "Jane Smith" that matches no co-author, or else adds the author's position. | Making those three forms, and deciding which spellings match. So it isn't proved that a reader can tell two authors apart, as with twin letters that aren't listed above. |
 | 4 | Each grant is credited once on a draft. Its `holders` are exactly the authors who hold it, once each and in order. | |
-| 5, 10 | Submitting stores the draft's credits, order, `alphabetical_from` and style of marks. A submitted paper shows what was stored, while a draft is rebuilt for each request. A correction changes only the caller's name, which is printed as a draft would print it. | Telling whether a paper is submitted, and which of its entries are the caller's. |
+| 5, 10 | Submitting stores the draft's credits, order, `alphabetical_from` and style of marks. A submitted paper shows what was stored, while a draft is rebuilt for each request. A correction changes only the caller's name. That's spelled out or numbered just when a shorter form matches another person's name, by today's rules or as the paper prints it, so the caller's own second entry doesn't count. | Telling whether a paper is submitted, and which of its entries are the caller's. Making and matching a name's forms, as for rule 3. |
 | 6 | The missing confirmations are exactly the authors who haven't confirmed, once each and in order. A submission goes on to be stored just when none is missing. | That a new title ends every confirmation. The database checks that too. |
 | 6 | A new author list keeps my confirmation just when I'm on both lists, am still placed if I was, and have nobody new placed ahead of me. So a new list never moves me down and keeps it, counting the alphabetical group as one position. Adding or removing alphabetical authors ends nobody else's. | Deleting the confirmations that aren't kept. |
 | 9 | A draft's placed authors come first, in the lead's order, and everyone else follows once each in sorted order, with no ties. `alphabetical_from` is where they begin, and is left out just when there are none. | That the sorted order is the alphabet described under "Author order". |
@@ -142,4 +144,4 @@ The compiler also checks that only submitting and correcting write a submission,
 - A draft whose title changes is left with no confirmations.
 - A duplicate has no token, and points straight to the row that was kept.
 
-**Only tested:** all of the SQL; who may call each route (rule 7), and that each refuses a token that ended in mid-request; which names and sort names each route takes (rule 8); that nobody else's replies depend on a member's token; requests that race, or that meet an outage; the limits on lists; and the JSON and the wording of `text`. The tests compare drafts, submitted papers and their text with a plain model after each of many random changes, read back the printed marks for every choice among twelve institutions, send generated requests to look for a 500, and run the largest paper through the built server.
+**Only tested:** all of the SQL; who may call each route (rule 7), and that each refuses a token that ended in mid-request; which names and sort names each route takes (rule 8); how a name is abbreviated (rules 12 and 13); that nobody else's replies depend on a member's token; requests that race, or that meet an outage; the limits on lists; and the JSON and the wording of `text`. The tests compare drafts, submitted papers and their text with a plain model after each of many random changes, read back the printed marks for every choice among twelve institutions, abbreviate drawn names that mix scripts, parentheses, quotes and suffixes, compare all the Latin, Greek and Cyrillic capitals, send generated requests to look for a 500, and run the largest paper through the built server.
