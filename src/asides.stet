@@ -1,15 +1,15 @@
 // An aside is what a name has in parentheses, or in double quotes around whole words.
+import unicode
 import ./lines
 
-// Where a pair's two halves are, counted in characters.
+// The byte offsets of a pair's two halves.
 data Pair { first: Size, last: Size }
 
 // Leaves out each aside along with its pair. A parenthesis or a quote that has no partner stays.
 pub fn left_out_of(text: Str) -> Text {
-  chars = text.char_list()
-  pairs = pairs_in(chars)
+  pairs = pairs_in(text)
   var kept = ""
-  for at, char in chars {
+  for (at, char) in unicode.char_indices(text) {
     if not pairs.any(pair => pair.first <= at <= pair.last) { kept.push_char(char) }
   }
 
@@ -18,16 +18,15 @@ pub fn left_out_of(text: Str) -> Text {
 
 // Whether an aside begins in `given` and ends in `family`.
 pub fn run_between(given: Str, family: Str) -> Bool {
-  space = given.char_count()
-  pairs_in("{given} {family}".char_list()).any(pair => pair.first < space < pair.last)
+  pairs_in("{given} {family}").any(pair => pair.first < given.size < pair.last)
 }
 
 // The two kinds are paired separately, so they may overlap, as in `"a (b" c)`.
-fn pairs_in(chars: [Char]) -> List<Pair> { parentheses_in(chars) + quotes_in(chars) }
+fn pairs_in(text: Str) -> List<Pair> { parentheses_in(text) + quotes_in(text) }
 
-fn parentheses_in(chars: [Char]) -> List<Pair> {
+fn parentheses_in(text: Str) -> List<Pair> {
   var pairs = List<Pair>(), opened = List<Size>()
-  for at, char in chars {
+  for (at, char) in unicode.char_indices(text) {
     if role(char) == :opens { opened.push(at) }
     if role(char) == :closes and opened.pop() is some(first) {
       pairs.push(Pair { first, last: at })
@@ -38,21 +37,21 @@ fn parentheses_in(chars: [Char]) -> List<Pair> {
 }
 
 // A quote with letters on both sides, as in the Hebrew כ"ץ, neither opens nor closes a pair.
-fn quotes_in(chars: [Char]) -> List<Pair> {
-  var pairs = List<Pair>(), opened = List<Size>(), start = 0
-  for word in chars.split_where(char => char.is_space() or role(char) is :opens | :closes) {
-    first_letter = word.find_where(lines.is_visible_letter_or_digit) else word.size
-    last_letter = word.find_last_where(lines.is_visible_letter_or_digit) else -1
-    for at, char in word {
+fn quotes_in(text: Str) -> List<Pair> {
+  var pairs = List<Pair>(), opened = List<Size>()
+  chars = unicode.char_indices(text).list()
+  for word in chars.split_where(((_, char)) => char.is_space() or role(char) is :opens | :closes) {
+    letters = word.filter(((_, char)) => lines.is_visible_letter_or_digit(char))
+    for (at, char) in word {
       if role(char) != :quote { continue }
-      if at > last_letter and opened.pop() is some(first) {
-        pairs.push(Pair { first, last: start + at })
-      } else if at < first_letter {
-        opened.push(start + at)
+      ends_word = letters.is_empty() or at > letters[letters.size - 1].0
+      begins_word = letters.is_empty() or at < letters[0].0
+      if ends_word and opened.pop() is some(first) {
+        pairs.push(Pair { first, last: at })
+      } else if begins_word {
+        opened.push(at)
       }
     }
-
-    start += word.size + 1
   }
 
   pairs

@@ -80,7 +80,8 @@ pub fn Credits.with_corrected_name(self, ids: [PersonId], name: Name) -> Credits
     }
   }
 
-  entries = @entries_after_correction(ids, name)
+  corrected = names.forms_of(name)
+  entries = @authors.map(author => author.entry_after_correction(ids, corrected))
   authors = List.filled_by(@authors.size, at => {
     author = @authors[at]
     if ids.has(author.person_id) {
@@ -90,33 +91,32 @@ pub fn Credits.with_corrected_name(self, ids: [PersonId], name: Name) -> Credits
     }
   })
 
+  prove every at, author in @authors { stands_for(entries[at], author, ids) }
   prove every at, author in @authors {
     if ids.has(author.person_id) {
-      entries[at].forms == own
-        and names.could_be_another(entries, at, own.initials)
-          == fits_another(self, ids, own.initials)
-        and names.could_be_another(entries, at, own.short) == fits_another(self, ids, own.short)
-        and names.could_be_another(entries, at, own.full) == fits_another(self, ids, own.full)
+      is_shortest(names.printed(entries, at), entries[at].forms, self, ids, at)
     }
   } by {
-    others_are_the_rivals(self, ids, name, at, own.initials)
-    others_are_the_rivals(self, ids, name, at, own.short)
-    others_are_the_rivals(self, ids, name, at, own.full)
+    prints_shortest(entries, self, ids, at)
   }
 
+  prove every at, author in authors {
+    if ids.has(author.person_id) { is_shortest(author.printed, corrected, self, ids, at) }
+  }
+
+  prove corrected == own
   Credits { ..self, authors }
 }
 
-fn Credits.entries_after_correction(self, ids: [PersonId], name: Name) -> List<names.Entry> {
-  @authors.map(author => author.entry_after_correction(ids, name))
-}
+fn Author.entry_after_correction(self, ids: [PersonId], corrected: names.Forms) -> names.Entry {
+  claim stands_for(result, self, ids)
+  claim if ids.has(@person_id) { result.forms == corrected }
 
-fn Author.entry_after_correction(self, ids: [PersonId], name: Name) -> names.Entry {
   if not ids.has(@person_id) { return names.Entry.submitted(@person_id, @name, @printed) }
-  names.Entry { person: ids[0], forms: names.forms_of(name) }
+  names.Entry { person: ids[0], forms: corrected }
 }
 
-// Whether the entries for `ids` now have `name`, printed by a draft's rules as one person's, and
+// Whether the entries for `ids` now have `name`, in the shortest forms that fit nobody else, and
 // nothing else has changed.
 pub spec fn only_renames(before: Credits, after: Credits, ids: [PersonId], name: Name) -> Bool {
   after.affiliations == before.affiliations
@@ -128,35 +128,62 @@ pub spec fn only_renames(before: Credits, after: Credits, ids: [PersonId], name:
         now.name == name
           and now.person_id == was.person_id
           and now.marks == was.marks
-          and now.printed == names.printed(before.entries_after_correction(ids, name), at)
+          and is_shortest(now.printed, names.forms_of(name), before, ids, at)
       } else {
         now == was
       }
     }
 }
 
+spec fn is_shortest(
+  printed: names.Printed,
+  own: names.Forms,
+  paper: Credits,
+  ids: [PersonId],
+  at: Size,
+) -> Bool {
+  printed.byline
+      == (if fits_another(paper, ids, own.short) { own.full.text } else { own.short.text })
+    and printed.in_funding
+      == if not fits_another(paper, ids, own.initials) {
+        own.initials.text
+      } else if not fits_another(paper, ids, own.short) {
+        own.short.text
+      } else if not fits_another(paper, ids, own.full) {
+        own.full.text
+      } else {
+        names.with_position(own, at)
+      }
+}
+
 spec fn fits_another(paper: Credits, ids: [PersonId], form: names.Form) -> Bool {
-  any other in paper.authors {
-    not ids.has(other.person_id)
-      and (names.forms_of(other.name).could_read_as(form) or other.printed.shows(form.text))
+  any other in paper.authors { not ids.has(other.person_id) and fits(other, form) }
+}
+
+spec fn fits(author: Author, form: names.Form) -> Bool {
+  names.forms_of(author.name).could_read_as(form) or author.printed.shows(form.text)
+}
+
+spec fn stands_for(entry: names.Entry, author: Author, ids: [PersonId]) -> Bool {
+  if ids.has(author.person_id) {
+    entry.person == ids[0]
+  } else {
+    entry.person == author.person_id
+      and every form: names.Form { entry.could_read_as(form) == fits(author, form) }
   }
 }
 
-proof fn others_are_the_rivals(
-  paper: Credits,
-  ids: [PersonId],
-  name: Name,
-  at: Size,
-  form: names.Form,
-) {
-  require at < paper.authors.size, ids.has(paper.authors[at].person_id)
-  claim names.could_be_another(paper.entries_after_correction(ids, name), at, form)
-    == fits_another(paper, ids, form)
+proof fn prints_shortest(entries: [names.Entry], paper: Credits, ids: [PersonId], at: Size) {
+  require at < entries.size == paper.authors.size, ids.has(paper.authors[at].person_id)
+  require every i, author in paper.authors { stands_for(entries[i], author, ids) }
+  claim is_shortest(names.printed(entries, at), entries[at].forms, paper, ids, at)
 
-  entries = paper.entries_after_correction(ids, name)
-  prove entries.size == paper.authors.size
   prove every i, other in paper.authors {
     (entries[i].person == entries[at].person) == ids.has(other.person_id)
+  }
+
+  prove every form: names.Form {
+    names.could_be_another(entries, at, form) == fits_another(paper, ids, form)
   }
 }
 

@@ -265,7 +265,7 @@ fn as_sent(part: Str) -> List<Word> { [Word { text: part, stays_whole: true }] }
 
 // Puts `separator` between initials, and a space between a whole word and whatever is beside it.
 fn abbreviate(words: [Word], separator: Str) -> Text {
-  runs = words.chunks_by(word => word.stays_whole).map(run => if run[0].stays_whole {
+  runs = words.chunks_by(word => word.stays_whole).map(run => if run.all(word => word.stays_whole) {
     run.map(word => word.text).join(" ")
   } else {
     join_filled(run.map(word => initials_of(word.text, separator)), separator)
