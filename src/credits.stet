@@ -182,6 +182,7 @@ proof fn prints_shortest(entries: [names.Entry], paper: Credits, ids: [PersonId]
     (entries[i].person == entries[at].person) == ids.has(other.person_id)
   }
 
+  // So the entries that `printed` compares with are exactly the other people's.
   prove every form: names.Form {
     names.could_be_another(entries, at, form) == fits_another(paper, ids, form)
   }
