@@ -1,8 +1,5 @@
 # Notes
 
-## Open questions
-- **Should a merged person's two entries on a submitted paper share one credit?** Here they don't, because she keeps both entries. So a grant that both held goes to "J.R. and J.R.", and if a co-author has her very name, each of her entries is numbered by its own position.
-
 ## Rules that must always hold
 1. My affiliation marks point to my institutions, which are numbered from one in order of first appearance, with no gaps, repeats or unused entries.
 2. After my duplicate is merged I appear once on each draft, in the earlier of my positions, and nobody else is lost or reordered. The alphabetical group counts as one position, and within it I stand where the kept person sorts.
@@ -50,6 +47,7 @@
 - A merge can't be undone. A duplicate's id then stands for the one that was kept, except in another merge, a new token or an institution's edit, which need the current id.
 - A submitted paper's title, lead and confirmations are fixed too, and its credits keep the ids that they were submitted with. Its `lead_id` follows a merge.
 - A submitted paper keeps both halves of a duplicate, and the merged person's name correction changes both. Only other people's names make hers be spelled out or numbered.
+- Her two entries are credited separately. So a grant that both held goes to "J.R. and J.R.", and if a co-author has her very name, each entry is numbered by its own position.
 - A name correction is for one paper, and leaves the profile alone. It never changes how a co-author is printed, so if Jane Fry becomes Jane Smith, John Smith's grant stays credited to "J.S.".
 - A corrected name is spelled out if it matches a co-author's by today's rules, or as that paper prints it.
 - `/healthz` answers 200 even while the database is away, when other routes answer 503.
