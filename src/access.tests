@@ -133,3 +133,7 @@ test "no route accepts a token that ended while its request was arriving" {
       == []
   })
 }
+
+test "the health check needs no token" {
+  with_server(() => { expect scenarios.anonymous().get("/healthz").status() == 200 })
+}

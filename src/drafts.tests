@@ -1,3 +1,4 @@
+import json
 import keys
 import server/scenarios
 import ./scenes { add_member, admin, authors_json, byline, lead_json, start_paper, with_server }
@@ -41,6 +42,42 @@ test "an author list needs its lead, and people who exist" {
     expect ann.client.put("/papers/99/authors", authors_json([ann.id])).status() == 404
     expect ann.client.get("/papers/99").status() == 404
     expect admin().post("/papers", `{"title":"Ice"}`).status() == 403
+  })
+}
+
+test "an author list has to give its placed authors, even if there are none" {
+  with_server(() => {
+    (ann, bo) = (add_member("Ann", "Lee"), add_member("Bo", "Kim"))
+    paper = start_paper([ann])
+    before = admin().get(paper).body
+    body = json.object().put("alphabetical_ids", [ann.id, bo.id]).finish()
+    refusal = ann.client.put("{paper}/authors", body)
+    expect refusal.status() == 400 and refusal.text_at("field") == "person_ids"
+    expect admin().get(paper).body == before
+  })
+}
+
+test "a title may have 1,000 characters, and no more" {
+  with_server(() => {
+    ann = add_member("Ann", "Lee")
+    paper = start_paper([ann])
+    expect ann.set_title(paper, "é".repeat(1000)) == 204
+    body = json.object().put("title", "é".repeat(1001)).finish()
+    refusal = ann.client.put("{paper}/title", body)
+    expect refusal.status() == 400 and refusal.text_at("field") == "title"
+  })
+}
+
+test "a new paper that's sent twice with one idempotency key is started once" {
+  with_server(() => {
+    ann = add_member("Ann", "Lee")
+    client = ann.client.with_header("idempotency-key", "k")
+    for _ in 0..2 {
+      reply = client.post("/papers", `{"title":"Ice"}`)
+      expect reply.status() == 201 and reply.int_at("id") == 1
+    }
+
+    expect scenes.listed_papers("author={ann.id}") == ["/papers/1"]
   })
 }
 

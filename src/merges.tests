@@ -59,6 +59,19 @@ test "a merge needs the administrator, and two different rows that are both curr
   })
 }
 
+test "a duplicate's id doesn't stand for the kept one in a new token or an institution's edit" {
+  with_server(() => {
+    (ann, twin) = (add_member("Ann", "Lee"), add_member("A.", "Li"))
+    expect merge("people", twin.id, ann.id).status() == 204
+    expect admin().post("/people/{twin.id}/token", "").status() == 404
+    expect ann.client.get("/people").status() == 200
+
+    (jpl, typo) = (add_institution("JPL"), add_institution("JLP"))
+    expect merge("institutions", typo, jpl).status() == 204
+    expect admin().put("/institutions/{typo}", `{"name":"Caltech"}`).status() == 404
+  })
+}
+
 test "a merge that would overfill a profile is refused, and drops nothing" {
   with_server(() => {
     (ann, twin, nasa) = (add_member("Ann", "Lee"), add_member("A.", "Li"), add_institution("NASA"))
@@ -70,6 +83,23 @@ test "a merge that would overfill a profile is refused, and drops nothing" {
 
     expect merge("people", twin.id, ann.id).text_at("code") == "too_many"
     expect (ann.profile(), twin.profile()) == before
+  })
+}
+
+test "a merge that would give too many affiliations goes through once the extra one is merged" {
+  with_server(() => {
+    (ann, twin) = (add_member("Ann", "Lee"), add_member("A.", "Li"))
+    ids = List.filled_by(21, at => add_institution("Institute {at}"))
+    ann.set_affiliations(ids[..20])
+    twin.set_affiliations(ids[20..])
+
+    refusal = merge("people", twin.id, ann.id)
+    expect refusal.status() == 400 and refusal.text_at("code") == "too_many"
+    expect twin.client.get("/people").status() == 200
+
+    expect merge("institutions", ids[20], ids[0]).status() == 204
+    expect merge("people", twin.id, ann.id).status() == 204
+    expect ann.profile().affiliations.map(institution => Int(institution.id)) == ids[..20]
   })
 }
 

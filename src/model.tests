@@ -400,16 +400,11 @@ fn Model.compare_paper(self, paper: ModelPaper) {
   }
 }
 
-fn listed_papers(query: Str) -> List<Text> {
-  reply = admin().get("/papers?{query}")
-  List.filled_by(reply.int_at("items.size"), at => "/papers/{reply.int_at("items.{at}.id")}")
-}
-
 fn Model.compare_person(self, id: Int, asked_id: Int) {
   expect json.decode<Profile>(admin().get("/people/{asked_id}").body) == @profile(id)
   own = @papers.filter(paper => paper.authors.has(id))
-  expect listed_papers("author={asked_id}") == own.map(paper => paper.path)
-  expect listed_papers("awaiting={asked_id}")
+  expect scenes.listed_papers("author={asked_id}") == own.map(paper => paper.path)
+  expect scenes.listed_papers("awaiting={asked_id}")
     == own.filter(paper => not paper.confirmed.has(id)).map(paper => paper.path)
 }
 

@@ -1,7 +1,9 @@
+import json
 import keys
 import server/scenarios
 import ./scenes {
-  add_institution, add_member, admin, byline, merge, start_paper, with_server, wording_of,
+  add_institution, add_member, admin, byline, listed_papers, merge, start_paper, with_server,
+  wording_of,
 }
 
 with scenarios
@@ -85,5 +87,36 @@ test "a paper's JSON has the fields that clients read" {
     ]
     expect admin().get(start_paper([ann])).body
       == parts.join("").replace("NAME", name).replace("INSTITUTION", institution)
+  })
+}
+
+fn next_after(query: Str) -> Text? {
+  json.parse(admin().get("/papers?{query}").body).at("next").opt_text()
+}
+
+test "a page has up to 100 papers by rising id, and a `next` only if there are more" {
+  set_time_limit(120s)
+  with_server(() => {
+    ann = add_member("Ann", "Lee")
+    (hers, query) = (List.filled_by(100, _ => start_paper([ann])), "author={ann.id}")
+    expect listed_papers(query) == hers and next_after(query) is none
+
+    newest = start_paper([ann])
+    expect listed_papers(query) == hers
+    rest = "{query}&after={next_after(query) else panic("there's another page")}"
+    expect listed_papers(rest) == [newest] and next_after(rest) is none
+    expect admin().get("/papers?{query}&after=zz").status() == 400
+  })
+}
+
+test "a paper has to match both filters, and an id that's nobody's matches none" {
+  with_server(() => {
+    (ann, bo, cy, _) = scenes.four_members()
+    (confirmed, waiting) = (start_paper([ann, bo]), start_paper([ann, bo]))
+    _ = (start_paper([ann, cy]), start_paper([cy, bo]))
+    expect bo.confirm(confirmed) == 204
+
+    expect listed_papers("author={ann.id}&awaiting={bo.id}") == [waiting]
+    expect listed_papers("author=99") == [] and listed_papers("awaiting=99") == []
   })
 }

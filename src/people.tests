@@ -27,6 +27,17 @@ test "only the administrator hands out tokens, and a new token ends the last one
   })
 }
 
+test "asking for a token twice with one idempotency key gives two, and only the second works" {
+  with_server(() => {
+    (ann, client) = (add_member("Ann", "Lee"), admin().with_header("idempotency-key", "k"))
+    first = client.post("/people/{ann.id}/token", "").text_at("token")
+    second = client.post("/people/{ann.id}/token", "").text_at("token")
+    expect first != second
+    expect scenes.with_token("first", first).get("/people").status() == 401
+    expect scenes.with_token("second", second).get("/people").status() == 200
+  })
+}
+
 test "a name is changed only by its member or the administrator" {
   with_server(() => {
     (ann, bo) = (add_member("Ann", "Lee"), add_member("Bo", "Kim"))

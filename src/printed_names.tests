@@ -102,6 +102,16 @@ test "initials that look the same are expanded" {
   })
 }
 
+test "the Greek Ϲ matches Σ, and not the C that it looks like" {
+  with_server(() => {
+    sophia = add_member("\u{3f9}οφία", "Pappas")
+    expect byline(start_paper([sophia, add_member("Σταύρος", "Pappas")]))
+      == "\u{3f9}οφία Pappas and Σταύρος Pappas"
+    expect byline(start_paper([sophia, add_member("Carl", "Pappas")]))
+      == "\u{3f9}. Pappas and C. Pappas"
+  })
+}
+
 test "a suffix stays whole in a funding credit" {
   with_server(() => {
     expect_draft(
@@ -138,6 +148,24 @@ test "a merged person isn't her own namesake" {
       "Ann Young (author 2)",
       "A.Y.",
     ])
+  })
+}
+
+test "a merged person's two entries are credited separately, even for a grant that both held" {
+  with_server(() => {
+    (jane, twin) = (add_member("Jane", "Roe"), add_member("J.", "Row"))
+    (ann, nasa) = (add_member("Ann", "Young"), add_institution("NASA"))
+    for holder in [jane, twin] { holder.set_grants([(nasa, "G0")]) }
+    ann.set_grants([(nasa, "G2")])
+    paper = scenes.confirmed_paper([jane, twin, ann])
+    expect jane.submit(paper) == 204
+    expect scenes.wording_of(paper).funding
+      == "This work was supported by NASA (G0 to J. Roe and J. Row; G2 to A.Y.)."
+
+    expect scenes.merge("people", twin.id, jane.id).status() == 204
+    correct(jane, paper, "Jane", "Roe")
+    expect scenes.wording_of(paper).funding
+      == "This work was supported by NASA (G0 to J.R. and J.R.; G2 to A.Y.)."
   })
 }
 

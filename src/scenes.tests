@@ -18,7 +18,7 @@ pub fn test_keys() -> FakeKeys {
 
 pub fn with_server(scene: fn()) { test_db.run(main.main, database.Migrations.steps, scene) }
 
-fn with_token(name: Str, token: Str) -> TestClient {
+pub fn with_token(name: Str, token: Str) -> TestClient {
   as_user(name).with_header("authorization", "Bearer {token}")
 }
 
@@ -141,3 +141,10 @@ pub fn unconfirmed(paper: Str) -> List<Int> {
 }
 
 pub fn Colleague.submit(self, paper: Str) -> Int { @client.post("{paper}/submission", "").status() }
+
+// Returns the paths of the papers on one page of the list.
+pub fn listed_papers(query: Str) -> List<Text> {
+  reply = admin().get("/papers?{query}")
+  expect reply.status() == 200
+  List.filled_by(reply.int_at("items.size"), at => "/papers/{reply.int_at("items.{at}.id")}")
+}
