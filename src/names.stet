@@ -3,129 +3,90 @@ import json { Json }
 import unicode
 import ./asides
 import ./lines
-import ./team { Name, PersonId }
+import ./team { Name }
 
 // `key` is equal for texts that a reader couldn't tell apart, such as "J.-P. Roy" and "J. P. ROY".
-pub type Form { pub readonly text: Text, key: Text }
+pub type Form { pub readonly text: Text, pub readonly key: Text }
   claim @key == key_of(@text)
 
 // The ways to print one name: "J.S.", "J. Smith" and "Jane Smith".
 pub data Forms { initials: Form, short: Form, full: Form }
 
-// One place in an author list. A submitted paper has two for someone whose duplicate was on it.
-// `stored` is how such a paper goes on printing the name, which today's rules may not give.
-pub data Entry { person: PersonId, forms: Forms, stored: List<Form> = [] }
-
-pub fn Entry.submitted(person: PersonId, name: Name, as_printed: Printed) -> Entry {
-  claim result.person == person and result.forms == forms_of(name)
-  claim every form: Form {
-    result.could_read_as(form)
-      == (forms_of(name).could_read_as(form) or as_printed.shows(form.text))
-  }
-
-  forms = forms_of(name)
-  Entry {
-    person,
-    forms,
-    stored: [forms.form_for(as_printed.byline), forms.form_for(as_printed.in_funding)],
-  }
-}
-
-// Keys are slow to make, and a stored text is nearly always one of these.
-fn Forms.form_for(self, text: Str) -> Form {
-  claim result.text == text
-
-  [@initials, @short, @full].first_where(form => form.text == text) else form_of(text)
-}
-
 // How one paper prints a name, in its author list and in its funding credits.
 pub data Printed is Json { byline: Text, in_funding: Text }
 
-pub spec fn Printed.shows(self, text: Text) -> Bool {
-  key_of(text) == key_of(@byline) or key_of(text) == key_of(@in_funding)
-}
-
-// Returns the shortest forms of the name at `at` that fit none of the co-authors. An author list
-// always has the family name. Only their positions tell namesakes apart.
-pub fn printed(authors: [Entry], at: Size) -> Printed {
+// Returns how a draft prints the name at `at`. Each of `authors` is a different person.
+pub fn printed(authors: [Forms], at: Size) -> Printed {
   require at < authors.size
-  spec forms = authors[at].forms
+  spec own = authors[at]
   claim result.byline
-    == if could_be_another(authors, at, forms.short) { forms.full.text } else { forms.short.text }
+    == if could_be_another(authors, at, own.short) { own.full.text } else { own.short.text }
 
-  // A funding credit without a position can only mean one author.
-  claim result.in_funding == with_position(forms, at)
-    or means_only(authors, at, forms.initials, result.in_funding)
-    or means_only(authors, at, forms.short, result.in_funding)
-    or means_only(authors, at, forms.full, result.in_funding)
-
-  // It has the first of those that will do.
+  // So a funding credit without a position can only mean one author.
   claim result.in_funding
-    == if not could_be_another(authors, at, forms.initials) {
-      forms.initials.text
-    } else if not could_be_another(authors, at, forms.short) {
-      forms.short.text
-    } else if not could_be_another(authors, at, forms.full) {
-      forms.full.text
+    == if not could_be_another(authors, at, own.initials) {
+      own.initials.text
+    } else if not could_be_another(authors, at, own.short) {
+      own.short.text
+    } else if not could_be_another(authors, at, own.full) {
+      own.full.text
     } else {
-      "{forms.full.text} (author {at + 1})"
+      "{own.full.text} (author {at + 1})"
     }
 
-  own = authors[at].forms
-  byline = if is_ambiguous(authors, at, own.short) { own.full } else { own.short }
-  in_funding = if not is_ambiguous(authors, at, own.initials) {
+  shortest(authors[at], at, form => is_ambiguous(authors, at, form))
+}
+
+// Returns the shortest forms of a name that no co-author has taken. An author list always has the
+// family name. Only their positions tell namesakes apart.
+pub fn shortest(own: Forms, at: Size, is_taken: fn(Form) -> Bool) -> Printed {
+  byline = if is_taken(own.short) { own.full } else { own.short }
+  in_funding = if not is_taken(own.initials) {
     own.initials.text
-  } else if not is_ambiguous(authors, at, byline) {
+  } else if not is_taken(byline) {
     byline.text
   } else {
-    with_position(own, at)
+    "{own.full.text} (author {at + 1})"
   }
 
   Printed { byline: byline.text, in_funding }
 }
 
-// Two people's entries look the same only if neither has anything left to spell out.
-pub proof fn abbreviations_differ(authors: [Entry], one: Size, other: Size) {
-  require one < authors.size, other < authors.size, authors[one].person != authors[other].person
-  claim if printed(authors, one).byline == printed(authors, other).byline {
-    authors[one].forms.full.text == authors[other].forms.full.text
-  }
-
-  claim if key_of(printed(authors, one).byline) == key_of(printed(authors, other).byline) {
-    authors[one].forms.full.key == authors[other].forms.full.key
-  }
-}
-
-pub spec fn could_be_another(authors: [Entry], at: Int, form: Form) -> Bool {
-  any other in 0..authors.size {
-    authors[other].person != authors[at].person
-      and (authors[other].forms.initials.key == form.key
-        or authors[other].forms.short.key == form.key
-        or authors[other].forms.full.key == form.key
-        or any stored in authors[other].stored { stored.key == form.key })
-  }
-}
-
-spec fn means_only(authors: [Entry], at: Int, form: Form, text: Text) -> Bool {
-  text == form.text and not could_be_another(authors, at, form)
-}
-
-fn is_ambiguous(authors: [Entry], at: Size, form: Form) -> Bool {
+fn is_ambiguous(authors: [Forms], at: Size, form: Form) -> Bool {
   require at < authors.size
   claim result == could_be_another(authors, at, form)
 
-  authors.any(other => other.person != authors[at].person and other.could_read_as(form))
+  for other, forms in authors {
+    if other != at and forms.any_looks_like(form) { return true }
+  }
+
+  false
 }
 
-pub fn Forms.could_read_as(self, form: Form) -> Bool {
+spec fn could_be_another(authors: [Forms], at: Int, form: Form) -> Bool {
+  any other in 0..authors.size {
+    other != at
+      and (authors[other].initials.key == form.key
+        or authors[other].short.key == form.key
+        or authors[other].full.key == form.key)
+  }
+}
+
+// Two people's bylines look the same only if neither has anything left to spell out.
+pub proof fn abbreviations_differ(authors: [Forms], one: Size, other: Size) {
+  require one < authors.size, other < authors.size, one != other
+  claim if printed(authors, one).byline == printed(authors, other).byline {
+    authors[one].full.text == authors[other].full.text
+  }
+
+  claim if key_of(printed(authors, one).byline) == key_of(printed(authors, other).byline) {
+    authors[one].full.key == authors[other].full.key
+  }
+}
+
+fn Forms.any_looks_like(self, form: Form) -> Bool {
   form.key == @initials.key or form.key == @short.key or form.key == @full.key
 }
-
-pub fn Entry.could_read_as(self, form: Form) -> Bool {
-  @forms.could_read_as(form) or @stored.any(stored => stored.key == form.key)
-}
-
-pub fn with_position(own: Forms, at: Size) -> Text { "{own.full.text} (author {at + 1})" }
 
 pub fn forms_of(name: Name) -> Forms {
   // Abbreviating either part would leave the other with half of the pair.
@@ -142,9 +103,16 @@ pub fn forms_of(name: Name) -> Forms {
   }
 }
 
+// Keys are slow to make, so this reuses one of these forms if it has that text.
+pub fn Forms.form_for(self, text: Str) -> Form {
+  claim result.text == text
+
+  [@initials, @short, @full].first_where(form => form.text == text) else form_of(text)
+}
+
 fn form_of(text: Str) -> Form { Form { text, key: key_of(text) } }
 
-fn key_of(text: Str) -> Text {
+pub fn key_of(text: Str) -> Text {
   // Decomposing can turn a symbol into an accent, and a letter into one with a punctuation mark.
   folded = significant(unicode.fold_full(unicode.nfkd(significant(text))))
 

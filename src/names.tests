@@ -32,11 +32,7 @@ expect texts_of("-", "Sukarno") == ["S.", "Sukarno", "- Sukarno"]
 expect texts_of("Robert (Bob", "Fry")[0] == "R.B.F." and texts_of("Robert", "Fry)")[0] == "R.F."
 
 fn print_names(names: [(Str, Str)]) -> List<Printed> {
-  authors = List.filled_by(names.size, at => Entry {
-    person: PersonId(at),
-    forms: forms_of(Name { given: names[at].0, family: names[at].1 }),
-  })
-
+  authors = names.map(((given, family)) => forms_of(Name { given, family }))
   List.filled_by(authors.size, at => printed(authors, at))
 }
 

@@ -6,6 +6,7 @@ import server/http
 import server/verbs { Verbs }
 import ./access { Author, Lead }
 import ./confirmations
+import ./corrections
 import ./credits { Credits }
 import ./lineups { Lineup }
 import ./papers
@@ -58,7 +59,7 @@ fn correct_name(author: Author, edit tx: Tx, sent: SentName) {
   claim before store_correction(by, _, stored) {
     by.paper == author.paper
       and last papers.submitted_lineup(_, author.paper) returned some(submitted)
-      and credits.only_renames(submitted.credits, stored, author.ids, sent.name())
+      and corrections.only_renames(submitted.credits, stored, author.ids, sent.name())
   }
 
   claim store_correction called or not papers.submitted_lineup returned some(_)
@@ -66,7 +67,7 @@ fn correct_name(author: Author, edit tx: Tx, sent: SentName) {
 
   current = papers.submitted_lineup(edit tx, author.paper)
     else fail error.conflict("A draft takes your name from your profile.", code: "not_submitted")
-  store_correction(author, edit tx, current.credits.with_corrected_name(author.ids, sent.name()))
+  store_correction(author, edit tx, corrections.apply(current.credits, author.ids, sent.name()))
 }
 
 fn store_correction(author: Author, edit tx: Tx, corrected: Credits) {
