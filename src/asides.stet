@@ -5,8 +5,9 @@ import ./lines
 // The byte offsets of a pair's two halves.
 data Pair { first: Size, last: Size }
 
-// Leaves out each aside along with its pair. A parenthesis or a quote that has no partner stays.
-pub fn left_out_of(text: Str) -> Text {
+// Returns the text without its asides or their pairs. A parenthesis or a quote that has no partner
+// stays.
+pub fn strip(text: Str) -> Text {
   pairs = pairs_in(text)
   var kept = ""
   for (at, char) in unicode.char_indices(text) {

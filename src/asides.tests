@@ -1,6 +1,6 @@
 import unicode
 
-test left_out_of {
+test strip {
   "Wei (伟)"          => "Wei "
   "Wei（伟）Ming"     => "WeiMing"
   "A (b (c) d) E (f)" => "A  E "

@@ -1,7 +1,9 @@
 // An author's correction of their own name on a submitted paper. `ids` are all that person's, and
 // the paper has an entry under more than one if a duplicate of theirs was on it.
+import ./abbreviations { Forms, forms_of }
 import ./credits { Author, Credits }
-import ./names { Form, Printed }
+import ./look_alikes { Form, key_of }
+import ./names { Printed }
 import ./team { Name, PersonId }
 
 // Gives `name` to the entries for `ids`. It's spelled out as far as the other people's names
@@ -10,7 +12,7 @@ pub fn apply(paper: Credits, ids: [PersonId], name: Name) -> Credits {
   claim only_renames(paper, result, ids, name)
   claim stands_apart(result, ids, name)
 
-  own = names.forms_of(name)
+  own = forms_of(name)
   others = paper.authors.filter(author => not ids.has(author.person_id)).map(keys_taken_by)
   authors = List.filled_by(paper.authors.size, at => {
     author = paper.authors[at]
@@ -26,7 +28,7 @@ pub fn apply(paper: Credits, ids: [PersonId], name: Name) -> Credits {
 fn keys_taken_by(author: Author) -> List<Text> {
   claim every form: Form { result.has(form.key) == could_mean(form, author) }
 
-  today = names.forms_of(author.name)
+  today = forms_of(author.name)
   [
     today.initials.key,
     today.short.key,
@@ -50,7 +52,7 @@ pub spec fn only_renames(before: Credits, after: Credits, ids: [PersonId], name:
         now.name == name
           and now.person_id == was.person_id
           and now.marks == was.marks
-          and is_shortest(now.printed, names.forms_of(name), before, ids, at)
+          and is_shortest(now.printed, forms_of(name), before, ids, at)
       } else {
         now == was
       }
@@ -59,7 +61,7 @@ pub spec fn only_renames(before: Credits, after: Credits, ids: [PersonId], name:
 
 spec fn is_shortest(
   printed: Printed,
-  own: names.Forms,
+  own: Forms,
   paper: Credits,
   ids: [PersonId],
   at: Size,
@@ -85,7 +87,7 @@ spec fn could_mean_co_author(form: Form, paper: Credits, ids: [PersonId]) -> Boo
 
 // Whether `form` looks like the author's name, by today's rules or as the paper prints it.
 spec fn could_mean(form: Form, author: Author) -> Bool {
-  today = names.forms_of(author.name)
+  today = forms_of(author.name)
   form.key == today.initials.key
     or form.key == today.short.key
     or form.key == today.full.key
@@ -93,14 +95,13 @@ spec fn could_mean(form: Form, author: Author) -> Bool {
 }
 
 spec fn looks_as_printed(text: Text, printed: Printed) -> Bool {
-  names.key_of(text) == names.key_of(printed.byline)
-    or names.key_of(text) == names.key_of(printed.in_funding)
+  key_of(text) == key_of(printed.byline) or key_of(text) == key_of(printed.in_funding)
 }
 
 // Whether the new name is spelled out before it can be taken for what's printed of anyone else.
 // `only_renames` implies this, but only as long as `could_mean` is right.
 spec fn stands_apart(paper: Credits, ids: [PersonId], name: Name) -> Bool {
-  in_full = names.forms_of(name).full.text
+  in_full = forms_of(name).full.text
   every at, author in paper.authors {
     every other in paper.authors {
       if ids.has(author.person_id) and not ids.has(other.person_id) {

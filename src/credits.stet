@@ -1,5 +1,6 @@
 // A paper's complete credits: its author list, numbered affiliations and funding.
 import json { Json }
+import ./abbreviations
 import ./affiliations { Affiliation }
 import ./appearances { are_first_appearances, first_appearances }
 import ./funding
@@ -52,7 +53,7 @@ pub fn build(listed: [Profile]) -> Credits {
   }
 }
 
-fn forms_of_each(listed: [Name]) -> List<names.Forms> { listed.map(names.forms_of) }
+fn forms_of_each(listed: [Name]) -> List<abbreviations.Forms> { listed.map(abbreviations.forms_of) }
 
 spec fn describe(credits: Credits, people: [Profile]) -> Bool {
   credits.authors.size == people.size

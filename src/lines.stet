@@ -29,8 +29,27 @@ fn is_invisible(char: Char) -> Bool {
     or char is '\u{13430}'..='\u{13442}'  // hieroglyphs' controls, and their two blank letters
 }
 
+// Drops spaces, punctuation and most invisible characters. Names are matched by what's left, and an
+// initial is taken from it too, so a change here changes both. Unlike `visible`, it keeps the two
+// ranges that `is_invisible` adds to Unicode's own list.
+pub fn significant(text: Str) -> Text {
+  var kept = ""
+  for char in text.chars {
+    is_dropped = char.is_space()
+      or unicode.is_punctuation_or_symbol(char)
+      or unicode.is_default_ignorable(char)
+      or char is '\u{2b9}'..='\u{2bf}'  // apostrophes that Unicode counts as letters
+    if not is_dropped { kept.push_char(char) }
+  }
+
+  kept
+}
+
 expect Line.of("") is not none
 expect Line.of(each(" Smith", "Smith\u{a0}", "a\nb", "a\u{202e}b", "a\u{0}b")) is none
 expect Line.of("é".repeat(200)) is not none and Line.of("é".repeat(201)) is none
 expect FilledLine.of(each("O'Neil", "王", "80NM0018")) is not none
 expect FilledLine.of(each("", "-", "\u{200b}", " Smith")) is none
+
+expect visible("a -\u{200b}\u{fff9}\u{13441}") == "a -"
+expect significant("a -\u{200b}\u{fff9}\u{13441}") == "a\u{fff9}\u{13441}"
