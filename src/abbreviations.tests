@@ -1,6 +1,6 @@
 import random
 import ./lines { FilledLine, Line }
-import ./samples { every_char }
+import ./samples { every_char, one_of }
 
 fn texts_of(given: Str, family: Str) -> List<Text> {
   forms = forms_of(Name { given, family })
@@ -71,12 +71,10 @@ const words_without_capitals: List<Text> = [
   "علی\u{200c}رضا",
 ]
 
-fn draw(edit rng: random.Rng, items: [Text]) -> Text { items[rng.below(items.size)] }
-
 // Returns one to three of `words`.
 fn draw_words(edit rng: random.Rng, words: [Text]) -> List<Text> {
   count = 1 + rng.below(3)
-  List.filled_by(count, _ => draw(edit rng, words))
+  List.filled_by(count, _ => one_of(edit rng, words))
 }
 
 const pairs: List<Text> = [
@@ -95,7 +93,7 @@ const pairs: List<Text> = [
 fn with_asides(edit rng: random.Rng, take words: List<Text>, depth: Int = 2) -> Text {
   for _ in 0..rng.below(depth + 1) {
     inner = draw_words(edit rng, words_with_capitals + words_without_capitals)
-    aside = draw(edit rng, pairs).replace("_", with_asides(edit rng, inner, depth - 1))
+    aside = one_of(edit rng, pairs).replace("_", with_asides(edit rng, inner, depth - 1))
     words.insert(rng.below(words.size + 1), aside)
   }
 

@@ -5,7 +5,7 @@ import server/request_search
 import server/scenarios
 import server/test_db
 import server/two_worlds
-import ./scenes { add_member, admin, start_paper, with_server }
+import ./scenes { add_member, admin, id_of, start_paper, with_server }
 
 with scenarios
 with Keys, keys.KeyChecks = scenes.test_keys()
@@ -25,14 +25,12 @@ fn set_up_authors(name: Str) -> Customer {
   lead.set_affiliations([institution])
   lead.set_grants([(institution, name)])
 
-  (draft, submitted) = (start_paper([lead, co_author]), start_paper([lead, co_author]))
-  expect lead.confirm(draft) == 204 and lead.confirm(submitted) == 204
-  expect co_author.confirm(submitted) == 204 and lead.submit(submitted) == 204
-  expect lead.client.put("{submitted}/own-name", scenes.name_json("Lead", name)).status() == 204
+  (draft, submitted) = (start_paper([lead, co_author]), scenes.submitted_paper([lead, co_author]))
+  expect lead.confirm(draft) == 204
+  expect lead.correct(submitted, "Lead", name).status() == 204
 
   // Only the caller's role keeps this one from being submitted.
-  ready = start_paper([lead, co_author])
-  expect lead.confirm(ready) == 204 and co_author.confirm(ready) == 204
+  ready = scenes.confirmed_paper([lead, co_author])
 
   others: List<scenarios.TestClient> = [co_author.client]
   only_lead: List<scenarios.TestClient> = [lead.client]
@@ -68,8 +66,6 @@ fn set_up_authors(name: Str) -> Customer {
     ],
   }
 }
-
-fn id_of(paper: Str) -> Str { paper.trim_prefix("/papers/") }
 
 // This finds each route by itself, including any that's added later.
 test "no route lets a co-author, a lead or the administrator change what's another's" {

@@ -1,7 +1,10 @@
 import keys
 import tasks
 import server/scenarios
-import ./scenes { add_member, admin, confirmed_paper, merge, start_paper, unconfirmed, with_server }
+import ./scenes {
+  add_member, admin, confirm_all, confirmed_paper, four_members, merge, start_paper, unconfirmed,
+  with_server,
+}
 
 with scenarios
 with Keys, keys.KeyChecks = scenes.test_keys()
@@ -85,7 +88,7 @@ test "a new title ends every confirmation of that draft, and undoing it brings n
     (ann, bo) = (add_member("Ann", "Lee"), add_member("Bo", "Kim"))
     (paper, other) = (start_paper([ann, bo]), confirmed_paper([ann, bo]))
     expect ann.set_title(paper, "Ice loss") == 204
-    expect ann.confirm(paper) == 204 and bo.confirm(paper) == 204
+    confirm_all(paper, [ann, bo])
     expect ann.set_title(paper, "Ice loss") == 204 and ann.set_title(paper, "") == 400
     expect bo.set_title(paper, "Mine") == 403 and unconfirmed(paper) == []
 
@@ -97,7 +100,8 @@ test "a new title ends every confirmation of that draft, and undoing it brings n
       expect bo.client.get("/papers?awaiting={bo.id}").text_at("items.0.title") == title
     }
 
-    expect ann.confirm(paper) == 204 and bo.confirm(paper) == 204 and ann.submit(paper) == 204
+    confirm_all(paper, [ann, bo])
+    expect ann.submit(paper) == 204
   })
 }
 
@@ -114,7 +118,8 @@ test "a confirmation's old idempotency key doesn't confirm a new title" {
 
 test "a new author list ends the confirmations of those it overtakes, even if it's undone" {
   with_server(() => {
-    [ann, bo, cy, di, eve] = five_members() else panic("there are five")
+    (ann, bo, cy, di) = four_members()
+    eve = add_member("Eve", "Baker")
     (paper, other) = (confirmed_paper([ann, bo, cy, di]), confirmed_paper([ann, bo, cy, di]))
     ann.set_authors(paper, [ann, cy, bo, di])
     expect unconfirmed(paper) == [bo.id] and ann.submit(paper) == 409
@@ -130,7 +135,8 @@ test "a new author list ends the confirmations of those it overtakes, even if it
 
 test "a removal or a newcomer behind ends no other confirmation, and the lead's can end too" {
   with_server(() => {
-    [ann, bo, cy, di, eve] = five_members() else panic("there are five")
+    (ann, bo, cy, di) = four_members()
+    eve = add_member("Eve", "Baker")
     paper = confirmed_paper([ann, bo, cy, di])
     expect ann.client.put("{paper}/authors", scenes.authors_json([di.id, bo.id])).status() == 400
     ann.set_authors(paper, [ann, cy, di, eve])
@@ -142,10 +148,10 @@ test "a removal or a newcomer behind ends no other confirmation, and the lead's 
 
 test "a new author list is compared with the draft as a merge left it, and a new lead ends nothing" {
   with_server(() => {
-    [ann, bo, cy, twin, _] = five_members() else panic("there are five")
+    (ann, bo, cy, twin) = four_members()
     paper = confirmed_paper([ann, twin, bo, cy])
     expect merge("people", twin.id, cy.id).status() == 204
-    expect scenes.byline(paper) == "A. Lee, C. Lee and B. Lee" and unconfirmed(paper) == []
+    expect scenes.byline(paper) == "A. Young, C. Abel and B. Zhang" and unconfirmed(paper) == []
     for second in [twin, cy] {
       ann.set_authors(paper, [ann, second, bo])
       expect unconfirmed(paper) == []
@@ -157,8 +163,4 @@ test "a new author list is compared with the draft as a merge left it, and a new
     expect admin().put("{paper}/lead", scenes.lead_json(twin.id)).status() == 204
     expect admin().get(paper).int_at("lead_id") == cy.id and unconfirmed(paper) == [cy.id]
   })
-}
-
-fn five_members() -> List<scenes.Colleague> {
-  ["Ann", "Bo", "Cy", "Di", "Eve"].map(given => add_member(given, "Lee"))
 }

@@ -1,11 +1,12 @@
 // Tries the database's own rules, and reading its rows, with statements that no route would send.
-import error
 import json
 import keys
 import sql
 import server/scenarios
-import server/test_db
-import ./scenes { add_institution, add_member, admin, start_paper, with_server }
+import ./plain_sql { expect_refused, send, submit_as_earlier_release }
+import ./scenes {
+  add_institution, add_member, admin, confirmed_paper, submitted_paper, with_server,
+}
 import ./wording { MarkStyle, Wording }
 
 with scenarios
@@ -17,23 +18,9 @@ fn with_two_papers(scene: fn()) {
   with_server(() => {
     (ann, bo, _) = (add_member("Ann", "Lee"), add_member("Bo", "Kim"), add_member("Cy", "Fry"))
     ann.set_affiliations([add_institution("JPL"), add_institution("GFZ")])
-    for paper in [start_paper([ann, bo]), start_paper([ann, bo])] {
-      expect ann.confirm(paper) == 204 and bo.confirm(paper) == 204
-    }
-
-    expect ann.submit("/papers/1") == 204
+    _ = (submitted_paper([ann, bo]), confirmed_paper([ann, bo]))
     scene()
   })
-}
-
-fn send(statement: sql.Statement) -> Int {
-  with db.Pool = db.new_pool(), db.Db = test_db.of_scene() { db.execute(statement) }
-}
-
-fn expect_refused(rule: Str, statement: sql.Statement) {
-  var refusal = ""
-  _ = send(statement) catch error.Error(problem) { refusal = "{problem.detail()}" }
-  expect refusal.contains(rule)
 }
 
 fn set_in_authors(path: Str, value: Str) -> sql.Statement {
@@ -148,7 +135,7 @@ fn submit_as(ids: [Int], alphabetical_from: Int?) -> sql.Statement {
 
 test "a submission needs its placed authors in their order, and then each of the others once" {
   with_server(() => {
-    _ = scenes.confirmed_paper(List.filled_by(7, at => add_member("", "N{at}")))
+    _ = confirmed_paper(List.filled_by(7, at => add_member("", "N{at}")))
     _ = send("delete from authorship")
     for at, id in [6, 1, 2, 3, 4, 7] {
       _ = send("insert into authorship values (1, {at}, {id}, {at >= 2})")
@@ -221,7 +208,7 @@ test "a submission that an earlier release stored reads as it did then" {
       .replace("SECOND", `{"id":2,"name":"GFZ","address":""}`)
     expect send("insert into authorship values (2, 2, 3)") == 1
     expect send("insert into confirmation values (2, 3)") == 1
-    expect send("insert into submission (paper_id, credits) values (2, {stored}::text::jsonb)") == 1
+    submit_as_earlier_release("/papers/2", stored)
 
     expect scenes.wording_of("/papers/2") == Wording {
       authors: "A. Lee [1,2], B. Kim and C. Fry [2]",
@@ -238,16 +225,13 @@ test "a paper that was submitted before marks were sorted keeps them as they wer
     (jpl, gfz, cnes) = (add_institution("JPL"), add_institution("GFZ"), add_institution("CNES"))
     ann.set_affiliations([jpl, gfz, cnes])
     bo.set_affiliations([cnes, jpl])
-    (earlier, later) = (scenes.confirmed_paper([ann, bo]), scenes.confirmed_paper([ann, bo]))
-    stored = admin().get(earlier).json_at("credits")
-    expect send("insert into submission (paper_id, credits) values (1, {stored}::text::jsonb)") == 1
+    (earlier, later) = (confirmed_paper([ann, bo]), confirmed_paper([ann, bo]))
+    submit_as_earlier_release(earlier, admin().get(earlier).json_at("credits"))
     expect ann.submit(later) == 204
     expect scenes.byline(earlier) == "A. Lee [1,2,3] and B. Kim [3,1]"
     expect scenes.byline(later) == "A. Lee [1-3] and B. Kim [1,3]"
 
-    for paper in [earlier, later] {
-      expect bo.client.put("{paper}/own-name", scenes.name_json("Bo", "Gim")).status() == 204
-    }
+    for paper in [earlier, later] { expect bo.correct(paper, "Bo", "Gim").status() == 204 }
 
     expect scenes.byline(earlier) == "A. Lee [1,2,3] and B. Gim [3,1]"
     expect scenes.byline(later) == "A. Lee [1-3] and B. Gim [1,3]"
@@ -261,8 +245,7 @@ test "a stored name that would now be refused stays, and its person and papers g
   with_server(() => {
     (john, ann) = (add_member("John", "Smith"), add_member("Ann", "Lee"))
     expect send("update person set family = 'Smith, III' where id = 1") == 1
-    (submitted, draft) = (start_paper([john]), start_paper([john]))
-    expect john.confirm(submitted) == 204 and john.submit(submitted) == 204
+    (submitted, draft) = (submitted_paper([john]), scenes.start_paper([john]))
 
     name = scenes.name_json("John", "Smith, III")
     for paper in [submitted, draft] { expect scenes.byline(paper) == "J. Smith, III" }
@@ -270,14 +253,14 @@ test "a stored name that would now be refused stays, and its person and papers g
 
     john.set_affiliations([add_institution("JPL")])
     expect john.confirm(draft) == 204 and john.submit(draft) == 204
-    for path in ["/people/1/name", "{submitted}/own-name"] {
-      expect john.client.put(path, name).status() == 400
-    }
+    expect john.client.put("/people/1/name", name).status() == 400
+    expect john.correct(submitted, "John", "Smith, III").status() == 400
 
-    joint = start_paper([john, ann])
+    joint = scenes.start_paper([john, ann])
     expect scenes.merge("people", add_member("J.", "Smith").id, john.id).status() == 204
-    expect john.confirm(joint) == 204 and ann.confirm(joint) == 204 and john.submit(joint) == 204
-    expect ann.client.put("{joint}/own-name", scenes.name_json("Ann", "Li")).status() == 204
+    scenes.confirm_all(joint, [john, ann])
+    expect john.submit(joint) == 204
+    expect ann.correct(joint, "Ann", "Li").status() == 204
     expect scenes.byline(joint) == "J. Smith, III [1] and A. Li"
   })
 }

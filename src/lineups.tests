@@ -3,8 +3,8 @@ import keys
 import random
 import server/scenarios
 import ./scenes {
-  Colleague, add_institution, add_member, admin, byline, four_members, groups_json, merge,
-  start_paper, unconfirmed, with_server,
+  Colleague, add_institution, add_member, admin, byline, confirm_all, four_members, groups_json,
+  merge, start_paper, unconfirmed, with_server,
 }
 
 with scenarios
@@ -15,10 +15,6 @@ fn start_in_groups(placed: [Colleague], alphabetical: [Colleague]) -> Text {
   paper = start_paper(placed)
   placed[0].set_groups(paper, placed, alphabetical)
   paper
-}
-
-fn confirm_all(paper: Str, authors: [Colleague]) {
-  for author in authors { expect author.confirm(paper) == 204 }
 }
 
 data ShownLineup { credits: Credits, alphabetical_from: Int? }
@@ -52,7 +48,7 @@ test "a draft's marks and credits follow a new name, until submitting fixes its 
 
     confirm_all(paper, [ann, bo, cy, di])
     expect ann.submit(paper) == 204
-    expect bo.client.put("{paper}/own-name", scenes.name_json("Bo", "Aalto")).status() == 204
+    expect bo.correct(paper, "Bo", "Aalto").status() == 204
     expect byline(paper) == "A. Young [1], D. Moss, B. Aalto [2] and C. Zorn [3]"
 
     before = admin().get(paper).body

@@ -1,7 +1,7 @@
 import keys
 import tasks
 import server/scenarios
-import server/test_db
+import ./plain_sql { expect_refused, send }
 import ./scenes { add_institution, add_member, admin, merge, with_server }
 
 with scenarios
@@ -118,15 +118,13 @@ test "the database itself refuses a chain of merges, and a duplicate with a toke
     for name in ["A", "B", "C"] { _ = (add_member("", name), add_institution(name)) }
     for kind in ["people", "institutions"] { expect merge(kind, 1, 2).status() == 204 }
 
-    with db.Pool = db.new_pool(), db.Db = test_db.of_scene() {
-      expect db.execute("update institution set merged_into = 3 where id = 2") fails error.Error {
-        ..,
-      }
-
-      expect db.execute("update person set merged_into = 3 where id < 3") fails error.Error { .. }
-      expect db.execute("update person set token_hash = null") == 3
-      expect db.execute("update person set merged_into = 3 where id = 2") fails error.Error { .. }
-      expect db.execute("update person set merged_into = 3 where id < 3") == 2
-    }
+    expect_refused(
+      "institution_merges_are_flat",
+      "update institution set merged_into = 3 where id = 2",
+    )
+    expect_refused("duplicate_has_no_token", "update person set merged_into = 3 where id < 3")
+    expect send("update person set token_hash = null") == 3
+    expect_refused("person_merges_are_flat", "update person set merged_into = 3 where id = 2")
+    expect send("update person set merged_into = 3 where id < 3") == 2
   })
 }

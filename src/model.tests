@@ -6,6 +6,7 @@ import server/scenarios
 import ./credits { Credits }
 import ./lineups { Lineup }
 import ./plain_credits { once_each }
+import ./samples { one_of }
 import ./scenes { Colleague, add_institution, add_member, admin, merge, start_paper, with_server }
 import ./team { Grant, Institution, InstitutionId, Name, Person, PersonId, Profile }
 import ./wording { Wording }
@@ -70,8 +71,6 @@ fn some_of(edit rng: random.Rng, take ids: List<Int>, most: Size) -> List<Int> {
   count = rng.below(most + 1)
   pick(edit rng, ids, count)
 }
-
-fn one_of<T: Copy + Owned>(edit rng: random.Rng, items: [T]) -> T { items[rng.below(items.size)] }
 
 fn any_name(edit rng: random.Rng) -> Name {
   Name { given: one_of(edit rng, given_names), family: one_of(edit rng, family_names) }
@@ -241,7 +240,7 @@ fn ModelPaper.set_title(edit self, who: Colleague, title: Str) {
 }
 
 fn ModelPaper.set_lead(edit self, id: Int, sent: Int) {
-  status = admin().put("{@path}/lead", json.object().put("person_id", sent).finish()).status()
+  status = admin().put("{@path}/lead", scenes.lead_json(sent)).status()
   expect status == @unless_submitted(if @authors.has(id) { 204 } else { 400 })
   if status == 204 { @lead = id }
 }
@@ -284,7 +283,7 @@ fn Model.correct_name(edit self, at: Size, id: Int) {
   name = any_name(edit @rng)
   person = @people[id]
   edit paper = @papers[at]
-  status = person.colleague.client.put("{paper.path}/own-name", json.encode(name)).status()
+  status = person.colleague.correct(paper.path, name.given, name.family).status()
   expect status
     == if not paper.authors.has(id) { 403 } else if paper.submitted is none { 409 } else { 204 }
 

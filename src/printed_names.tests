@@ -1,11 +1,10 @@
 // How the server lists and credits whole teams, each of whose authors holds one grant.
 import json
 import keys
-import server/db
 import server/scenarios
-import server/test_db
 import ./credits { Credits }
 import ./names { Printed }
+import ./plain_sql
 import ./scenes { Colleague, add_institution, add_member, admin, byline, start_paper, with_server }
 
 with scenarios
@@ -125,24 +124,19 @@ test "a suffix stays whole in a funding credit" {
   })
 }
 
-fn correct(author: Colleague, paper: Str, given: Str, family: Str) {
-  expect author.client.put("{paper}/own-name", scenes.name_json(given, family)).status() == 204
-}
-
 test "a merged person isn't her own namesake" {
   with_server(() => {
     authors = funded([("Jane", "Roe"), ("J.", "Row"), ("Ann", "Young")])
-    (jane, paper) = (authors[0], scenes.confirmed_paper(authors))
-    expect jane.submit(paper) == 204
+    (jane, paper) = (authors[0], scenes.submitted_paper(authors))
     expect scenes.merge("people", authors[1].id, jane.id).status() == 204
 
-    correct(jane, paper, "Jane", "Roe")
+    expect jane.correct(paper, "Jane", "Roe").status() == 204
     expect_text(paper, "J. Roe, J. Roe and A. Young", ["J.R.", "J.R.", "A.Y."])
 
-    correct(jane, paper, "Amy", "Young")
+    expect jane.correct(paper, "Amy", "Young").status() == 204
     expect_text(paper, "Amy Young, Amy Young and A. Young", ["Amy Young", "Amy Young", "A.Y."])
 
-    correct(jane, paper, "Ann", "Young")
+    expect jane.correct(paper, "Ann", "Young").status() == 204
     expect_text(paper, "Ann Young, Ann Young and A. Young", [
       "Ann Young (author 1)",
       "Ann Young (author 2)",
@@ -157,19 +151,18 @@ test "a merged person's two entries are credited separately, even for a grant th
     (ann, nasa) = (add_member("Ann", "Young"), add_institution("NASA"))
     for holder in [jane, twin] { holder.set_grants([(nasa, "G0")]) }
     ann.set_grants([(nasa, "G2")])
-    paper = scenes.confirmed_paper([jane, twin, ann])
-    expect jane.submit(paper) == 204
+    paper = scenes.submitted_paper([jane, twin, ann])
     expect scenes.wording_of(paper).funding
       == "This work was supported by NASA (G0 to J. Roe and J. Row; G2 to A.Y.)."
 
     expect scenes.merge("people", twin.id, jane.id).status() == 204
-    correct(jane, paper, "Jane", "Roe")
+    expect jane.correct(paper, "Jane", "Roe").status() == 204
     expect scenes.wording_of(paper).funding
       == "This work was supported by NASA (G0 to J.R. and J.R.; G2 to A.Y.)."
   })
 }
 
-// Stores the first paper as an earlier release did, with each author's byline and funding credit.
+// Submits a paper as an earlier release did, with each author's byline and funding credit.
 fn submitted_earlier(authors: [Colleague], as_printed: [(Str, Str)]) -> Text {
   paper = scenes.confirmed_paper(authors)
   var stored = json.decode<Credits>(admin().get(paper).json_at("credits"))
@@ -177,12 +170,7 @@ fn submitted_earlier(authors: [Colleague], as_printed: [(Str, Str)]) -> Text {
     stored.authors[at].printed = Printed { byline, in_funding }
   }
 
-  with db.Pool = db.new_pool(), db.Db = test_db.of_scene() {
-    expect db.execute(
-      "insert into submission (paper_id, credits) values (1, {json.AsText(stored)})"
-    ) == 1
-  }
-
+  plain_sql.submit_as_earlier_release(paper, json.encode(stored))
   paper
 }
 
@@ -193,7 +181,7 @@ test "an earlier submission keeps its faults, except in a name that its author c
       submitted_earlier(authors, [("W. 伟) Wang", "W.伟)W."), ("राम कुमार शर्मा", "रामकुमारशर्मा")])
     expect_text(paper, "W. 伟) Wang and राम कुमार शर्मा", ["W.伟)W.", "रामकुमारशर्मा"])
 
-    correct(authors[0], paper, "Wei (伟)", "Wang")
+    expect authors[0].correct(paper, "Wei (伟)", "Wang").status() == 204
     expect_text(paper, "W. Wang and राम कुमार शर्मा", ["W.W.", "रामकुमारशर्मा"])
   })
 }
@@ -203,12 +191,12 @@ test "a correction doesn't take what an earlier submission prints for someone el
     authors = funded([("Robert (Bob)", "Fry"), ("John", "Smith Jr."), ("Ann", "Young")])
     paper = submitted_earlier(authors, [("R. B. Fry", "R.B.F."), ("J. Smith Jr.", "J.S.J.")])
 
-    correct(authors[2], paper, "Rita Beth", "Fry")
+    expect authors[2].correct(paper, "Rita Beth", "Fry").status() == 204
     expect_text(paper, "R. B. Fry, J. Smith Jr. and Rita Beth Fry", [
       "R.B.F.", "J.S.J.", "Rita Beth Fry",
     ])
 
-    correct(authors[2], paper, "Jo Sue", "Jones")
+    expect authors[2].correct(paper, "Jo Sue", "Jones").status() == 204
     expect_text(paper, "R. B. Fry, J. Smith Jr. and J. S. Jones", [
       "R.B.F.", "J.S.J.", "J. S. Jones",
     ])

@@ -30,8 +30,7 @@ test "a paper that's submitted during a merge has all of the merge, or none of i
   with_server(() => {
     (ann, twin) = (add_member("Ann", "Lee"), add_member("Ann", "Li"))
     twin.set_affiliations([add_institution("JPL")])
-    paper = start_paper([ann, twin])
-    expect ann.confirm(paper) == 204 and twin.confirm(paper) == 204
+    paper = confirmed_paper([ann, twin])
     statuses = at_once(at => {
       if at == 0 { merge("people", twin.id, ann.id).status() } else { ann.submit(paper) }
     })
@@ -93,7 +92,7 @@ test "a submission that races a merge has its order and its groups from the same
     (ann, twin) = (add_member("Ann", "Lee"), add_member("Ann", "Li"))
     (bo, paper) = (add_member("Bo", "Kim"), start_paper([ann]))
     ann.set_groups(paper, [twin, ann], [bo])
-    for author in [ann, twin, bo] { expect author.confirm(paper) == 204 }
+    scenes.confirm_all(paper, [ann, twin, bo])
     statuses = at_once(at => {
       if at == 0 { merge("people", twin.id, ann.id).status() } else { ann.submit(paper) }
     })

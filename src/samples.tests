@@ -1,4 +1,9 @@
 // Helpers that make up the inputs of tests.
+import random
+
+pub fn one_of<T: Copy + Owned>(edit rng: random.Rng, items: [T]) -> T {
+  items[rng.below(items.size)]
+}
 
 // Returns those that a line may have.
 pub fn every_char(is_wanted: fn(Char) -> Bool) -> List<Char> {

@@ -115,6 +115,10 @@ pub fn start_paper(authors: [Colleague]) -> Text {
   "/papers/{id}"
 }
 
+pub fn id_of(paper: Str) -> Int {
+  paper.trim_prefix("/papers/").to_int() else panic("that isn't a paper's path")
+}
+
 pub fn wording_of(paper: Str) -> Wording {
   json.decode<Wording>(admin().get(paper).json_at("text"))
 }
@@ -125,9 +129,13 @@ pub fn Colleague.confirm(self, paper: Str) -> Int {
   @client.put("{paper}/confirmation", "").status()
 }
 
+pub fn confirm_all(paper: Str, authors: [Colleague]) {
+  for author in authors { expect author.confirm(paper) == 204 }
+}
+
 pub fn confirmed_paper(authors: [Colleague]) -> Text {
   paper = start_paper(authors)
-  for author in authors { expect author.confirm(paper) == 204 }
+  confirm_all(paper, authors)
   paper
 }
 
@@ -141,6 +149,16 @@ pub fn unconfirmed(paper: Str) -> List<Int> {
 }
 
 pub fn Colleague.submit(self, paper: Str) -> Int { @client.post("{paper}/submission", "").status() }
+
+pub fn submitted_paper(authors: [Colleague]) -> Text {
+  paper = confirmed_paper(authors)
+  expect authors[0].submit(paper) == 204
+  paper
+}
+
+pub fn Colleague.correct(self, paper: Str, given: Str, family: Str) -> Reply {
+  @client.put("{paper}/own-name", name_json(given, family))
+}
 
 // Returns the paths of the papers on one page of the list.
 pub fn listed_papers(query: Str) -> List<Text> {

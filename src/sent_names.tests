@@ -2,6 +2,7 @@ import keys
 import random
 import unicode
 import server/scenarios { Reply }
+import ./samples { one_of }
 import ./scenes { Colleague, add_member, admin, name_json, start_paper, with_server }
 
 with scenarios
@@ -63,9 +64,9 @@ data Part { typed: Text = "", seen: Text = "" }
 fn any_part(edit rng: random.Rng) -> Part {
   var part = Part {}
   for _ in 0..=rng.below(4) {
-    (seen, ways) = spellings[rng.below(spellings.size)]
+    (seen, ways) = one_of(edit rng, spellings)
     part.seen += seen
-    part.typed += ways[rng.below(ways.size)]
+    part.typed += one_of(edit rng, ways)
   }
 
   Part { typed: unicode.trim(part.typed), seen: part.seen }
@@ -104,8 +105,7 @@ test "every route takes just the names that read as one person's" (seed: Seed) {
     expect routes.size >= 3
 
     ann = add_member("Ann", "Lee")
-    paper = start_paper([ann])
-    expect ann.confirm(paper) == 204 and ann.submit(paper) == 204
+    paper = scenes.submitted_paper([ann])
 
     var rng = random.new(seed)
     for route in routes {

@@ -1,20 +1,14 @@
 import keys
 import tasks
 import server/scenarios { kill, start }
-import server/test_db
+import ./plain_sql { expect_refused, send }
 import ./scenes {
   Colleague, add_institution, add_member, admin, byline, confirmed_paper, merge, start_paper,
-  unconfirmed, with_server,
+  submitted_paper, unconfirmed, with_server,
 }
 
 with scenarios
 with Keys, keys.KeyChecks = scenes.test_keys()
-
-fn submitted_paper(authors: [Colleague]) -> Text {
-  paper = confirmed_paper(authors)
-  expect authors[0].submit(paper) == 204
-  paper
-}
 
 test "only the lead submits, once everyone has confirmed" {
   with_server(() => {
@@ -91,20 +85,14 @@ test "the database itself refuses to change or delete a submission" {
   with_server(() => {
     paper = submitted_paper([add_member("Ann", "Lee")])
     before = admin().get(paper).body
-    with db.Pool = db.new_pool(), db.Db = test_db.of_scene() {
-      expect db.execute("update submission set credits = credits") == 1
-      expect db.execute("delete from submission") fails error.Error { .. }
-      expect db.execute("update submission set credits = credits - 'funding'") fails error.Error {
-        ..,
-      }
-    }
-
+    expect send("update submission set credits = credits") == 1
+    expect_refused("submission_stays", "delete from submission")
+    expect_refused(
+      "only_authors_are_corrected",
+      "update submission set credits = credits - 'funding'",
+    )
     expect admin().get(paper).body == before
   })
-}
-
-fn correct(client: scenarios.TestClient, paper: Str, given: Str, family: Str) -> Int {
-  client.put("{paper}/own-name", scenes.name_json(given, family)).status()
 }
 
 test "a correction changes the author's own name, on one submitted paper" {
@@ -116,12 +104,15 @@ test "a correction changes the author's own name, on one submitted paper" {
     (paper, other) = (submitted_paper([john, jane]), submitted_paper([jane]))
     jane.set_affiliations([])
 
-    expect correct(jane.client, paper, "Jane", "Smith") == 204
+    expect jane.correct(paper, "Jane", "Smith").status() == 204
     expect byline(paper) == "J. Smith and Jane Smith [1]"
     expect scenes.wording_of(paper).funding == "This work was supported by NASA (N1 to Jane Smith)."
 
-    for client in [john.client, admin()] { expect correct(client, other, "Not", "Jane") == 403 }
-    expect correct(jane.client, start_paper([jane]), "Jane", "Smith") == 409
+    for outsider in [john, Colleague { id: jane.id, client: admin() }] {
+      expect outsider.correct(other, "Not", "Jane").status() == 403
+    }
+
+    expect jane.correct(start_paper([jane]), "Jane", "Smith").status() == 409
     expect byline(other) == "J. Fry [1]" and jane.profile().name.family == "Fry"
   })
 }
@@ -132,7 +123,7 @@ test "a merged person corrects the entries that were submitted under any of thei
     (alone, both) = (submitted_paper([twin]), submitted_paper([twin, ann]))
     expect merge("people", twin.id, ann.id).status() == 204
 
-    for paper in [alone, both] { expect correct(ann.client, paper, "Ann", "Fry") == 204 }
+    for paper in [alone, both] { expect ann.correct(paper, "Ann", "Fry").status() == 204 }
     expect byline(alone) == "A. Fry" and byline(both) == "A. Fry and A. Fry"
   })
 }
@@ -141,7 +132,7 @@ test "corrections that are made at once are all kept" {
   with_server(() => {
     authors = ["A", "B", "C"].map(given => add_member(given, "Old"))
     paper = submitted_paper(authors)
-    statuses = tasks.map_index(3, at => correct(authors[at].client, paper, "", "New{at}"))
+    statuses = tasks.map_index(3, at => authors[at].correct(paper, "", "New{at}").status())
     expect statuses == [204, 204, 204] and byline(paper) == "New0, New1 and New2"
   })
 }
@@ -164,7 +155,7 @@ test "a name can't add an author or a mark to a paper, or print as a blank" {
     for (given, family, field) in forgeries {
       body = scenes.name_json(given, family)
       replies = [
-        jane.client.put("{paper}/own-name", body),
+        jane.correct(paper, given, family),
         jane.client.put("/people/{jane.id}/name", body),
         admin().put("/people/{jane.id}/name", body),
         admin().post("/people", body),
