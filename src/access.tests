@@ -130,6 +130,23 @@ test "no route accepts a token that ended while its request was arriving" {
   })
 }
 
+test "a token that's replaced while its request is arriving confirms nothing" {
+  with_server(() => {
+    ann = add_member("Ann", "Lee")
+    paper = start_paper([ann])
+    statuses = tasks.map_index(2, at => {
+      if at == 0 {
+        return ann.client.with_slow_body(1s).put("{paper}/confirmation", `{}`).status()
+      }
+
+      scenarios.wait(500ms)
+      admin().post("/people/{ann.id}/token", "").status()
+    })
+
+    expect statuses == [401, 201] and scenes.unconfirmed(paper) == [ann.id]
+  })
+}
+
 test "the health check needs no token" {
   with_server(() => { expect scenarios.anonymous().get("/healthz").status() == 200 })
 }

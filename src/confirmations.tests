@@ -25,23 +25,6 @@ test "authors confirm and withdraw only for themselves, one paper at a time" {
   })
 }
 
-test "a token that's replaced while its request is arriving confirms nothing" {
-  with_server(() => {
-    ann = add_member("Ann", "Lee")
-    paper = start_paper([ann])
-    statuses = tasks.map_index(2, at => {
-      if at == 0 {
-        return ann.client.with_slow_body(1s).put("{paper}/confirmation", `{}`).status()
-      }
-
-      scenarios.wait(500ms)
-      admin().post("/people/{ann.id}/token", "").status()
-    })
-
-    expect statuses == [401, 201] and unconfirmed(paper) == [ann.id]
-  })
-}
-
 test "a confirmation outlasts moving up, but not being taken off the list" {
   with_server(() => {
     (ann, bo) = (add_member("Ann", "Lee"), add_member("Bo", "Kim"))

@@ -3,11 +3,10 @@ import json
 import keys
 import sql
 import server/scenarios
-import ./plain_sql { expect_refused, send, submit_as_earlier_release }
+import ./plain_sql { expect_refused, send }
 import ./scenes {
   add_institution, add_member, admin, confirmed_paper, submitted_paper, with_server,
 }
-import ./wording { MarkStyle, Wording }
 
 with scenarios
 with Keys, keys.KeyChecks = scenes.test_keys()
@@ -25,6 +24,20 @@ fn with_two_papers(scene: fn()) {
 
 fn set_in_authors(path: Str, value: Str) -> sql.Statement {
   "update submission set credits = jsonb_set(credits, string_to_array('authors.' || {path}, '.'), {value}::text::jsonb)"
+}
+
+test "a submission can't be deleted, or changed outside its authors" {
+  with_server(() => {
+    paper = submitted_paper([add_member("Ann", "Lee")])
+    before = admin().get(paper).body
+    expect send("update submission set credits = credits") == 1
+    expect_refused("submission_stays", "delete from submission")
+    expect_refused(
+      "only_authors_are_corrected",
+      "update submission set credits = credits - 'funding'",
+    )
+    expect admin().get(paper).body == before
+  })
 }
 
 test "only one person's name can change in a submission's authors" {
@@ -78,11 +91,14 @@ test "a submitted paper's title, lead, authors and confirmations are fixed, and 
 fn edits_of(paper: Int) -> List<(Text, sql.Statement)> {
   [
     ("submitted_paper_is_fixed", "update paper set lead_id = 2 where id = {paper}"),
-    ("gains_no_author", "insert into authorship values ({paper}, 2, 3)"),
-    ("loses_no_author", "delete from authorship where paper_id = {paper} and person_id = 1"),
-    ("gains_no_confirmation", "insert into confirmation values ({paper}, 3)"),
+    ("submitted_paper_gains_no_author", "insert into authorship values ({paper}, 2, 3)"),
     (
-      "loses_no_confirmation",
+      "submitted_paper_loses_no_author",
+      "delete from authorship where paper_id = {paper} and person_id = 1",
+    ),
+    ("submitted_paper_gains_no_confirmation", "insert into confirmation values ({paper}, 3)"),
+    (
+      "submitted_paper_loses_no_confirmation",
       "delete from confirmation where paper_id = {paper} and person_id = 1",
     ),
   ]
@@ -118,7 +134,7 @@ test "a submission needs exactly its draft's authors, in their order" {
     for listed in others {
       _ = send("delete from authorship where paper_id = 2")
       for at, id in listed { _ = send("insert into authorship values (2, {at}, {id})") }
-      expect_refused("submitted_authors_are_the_drafts", "{submit_second}")
+      expect_refused("submitted_authors_are_the_drafts_groups", "{submit_second}")
     }
   })
 }
@@ -177,6 +193,22 @@ test "a submission needs its placed authors in their order, and then each of the
   })
 }
 
+test "merges can't form a chain, and a duplicate can't have a token" {
+  with_server(() => {
+    for name in ["A", "B", "C"] { _ = (add_member("", name), add_institution(name)) }
+    for kind in ["people", "institutions"] { expect scenes.merge(kind, 1, 2).status() == 204 }
+
+    expect_refused(
+      "institution_merges_are_flat",
+      "update institution set merged_into = 3 where id = 2",
+    )
+    expect_refused("duplicate_has_no_token", "update person set merged_into = 3 where id < 3")
+    expect send("update person set token_hash = null") == 3
+    expect_refused("person_merges_are_flat", "update person set merged_into = 3 where id = 2")
+    expect send("update person set merged_into = 3 where id < 3") == 2
+  })
+}
+
 // Postgres reuses the space of deleted rows, so they needn't lie in the order they were written.
 test "authors follow their positions, wherever their rows are stored" {
   with_two_papers(() => {
@@ -184,83 +216,5 @@ test "authors follow their positions, wherever their rows are stored" {
     expect send("insert into authorship values (2, 2, 2), (2, 0, 3), (2, 1, 1)") == 3
     _ = send("analyze authorship")  // so that the small table is read without its index
     expect scenes.byline("/papers/2") == "C. Fry, A. Lee [1,2] and B. Kim"
-  })
-}
-
-// A submitted paper's text is worded on each read. So don't update this test for a new wording or a
-// new layout, which have to leave the papers that are already submitted as they were.
-test "a submission that an earlier release stored reads as it did then" {
-  with_two_papers(() => {
-    parts: List<Str> = [
-      `{"authors":[{"person_id":1,"name":{"given":"Ann","family":"Lee"},`,
-      `"printed":{"byline":"A. Lee","in_funding":"A.L."},"marks":[1,2]},`,
-      `{"person_id":2,"name":{"given":"Bo","family":"Kim"},`,
-      `"printed":{"byline":"B. Kim","in_funding":"B.K."},"marks":[]},`,
-      `{"person_id":3,"name":{"given":"Cy","family":"Fry"},`,
-      `"printed":{"byline":"C. Fry","in_funding":"C.F."},"marks":[2]}],`,
-      `"affiliations":[{"number":1,"institution":FIRST},{"number":2,"institution":SECOND}],`,
-      `"funding":[{"grant":{"funder":FIRST,"award":"J1"},"holders":[1,3]},`,
-      `{"grant":{"funder":SECOND,"award":"G1"},"holders":[1]},`,
-      `{"grant":{"funder":FIRST,"award":"J2"},"holders":[2]}]}`,
-    ]
-    stored = parts.join("")
-      .replace("FIRST", `{"id":1,"name":"JPL","address":"Pasadena"}`)
-      .replace("SECOND", `{"id":2,"name":"GFZ","address":""}`)
-    expect send("insert into authorship values (2, 2, 3)") == 1
-    expect send("insert into confirmation values (2, 3)") == 1
-    submit_as_earlier_release("/papers/2", stored)
-
-    expect scenes.wording_of("/papers/2") == Wording {
-      authors: "A. Lee [1,2], B. Kim and C. Fry [2]",
-      affiliations: ["[1] JPL, Pasadena", "[2] GFZ"],
-      funding: "This work was supported by JPL (J1 to A.L. and C.F.; J2 to B.K.)"
-        + " and GFZ (G1 to A.L.).",
-    }
-  })
-}
-
-test "a paper that was submitted before marks were sorted keeps them as they were printed" {
-  with_server(() => {
-    (ann, bo) = (add_member("Ann", "Lee"), add_member("Bo", "Kim"))
-    (jpl, gfz, cnes) = (add_institution("JPL"), add_institution("GFZ"), add_institution("CNES"))
-    ann.set_affiliations([jpl, gfz, cnes])
-    bo.set_affiliations([cnes, jpl])
-    (earlier, later) = (confirmed_paper([ann, bo]), confirmed_paper([ann, bo]))
-    submit_as_earlier_release(earlier, admin().get(earlier).json_at("credits"))
-    expect ann.submit(later) == 204
-    expect scenes.byline(earlier) == "A. Lee [1,2,3] and B. Kim [3,1]"
-    expect scenes.byline(later) == "A. Lee [1-3] and B. Kim [1,3]"
-
-    for paper in [earlier, later] { expect bo.correct(paper, "Bo", "Gim").status() == 204 }
-
-    expect scenes.byline(earlier) == "A. Lee [1,2,3] and B. Gim [3,1]"
-    expect scenes.byline(later) == "A. Lee [1-3] and B. Gim [1,3]"
-    for style in MarkStyle.all {
-      expect_refused("mark_style_is_fixed", "update submission set mark_style = {style}")
-    }
-  })
-}
-
-test "a stored name that would now be refused stays, and its person and papers go on working" {
-  with_server(() => {
-    (john, ann) = (add_member("John", "Smith"), add_member("Ann", "Lee"))
-    expect send("update person set family = 'Smith, III' where id = 1") == 1
-    (submitted, draft) = (submitted_paper([john]), scenes.start_paper([john]))
-
-    name = scenes.name_json("John", "Smith, III")
-    for paper in [submitted, draft] { expect scenes.byline(paper) == "J. Smith, III" }
-    expect admin().get("/people").json_at("items.0.name") == name
-
-    john.set_affiliations([add_institution("JPL")])
-    expect john.confirm(draft) == 204 and john.submit(draft) == 204
-    expect john.client.put("/people/1/name", name).status() == 400
-    expect john.correct(submitted, "John", "Smith, III").status() == 400
-
-    joint = scenes.start_paper([john, ann])
-    expect scenes.merge("people", add_member("J.", "Smith").id, john.id).status() == 204
-    scenes.confirm_all(joint, [john, ann])
-    expect john.submit(joint) == 204
-    expect ann.correct(joint, "Ann", "Li").status() == 204
-    expect scenes.byline(joint) == "J. Smith, III [1] and A. Li"
   })
 }

@@ -68,17 +68,6 @@ test "no letter tells family names apart by its case or its typeface" {
   }
 }
 
-test "no capital tells family names apart by its alphabet alone" {
-  (capitals, twins) = each(
-    ("ABEZHIKMNOPTYX", "ΑΒΕΖΗΙΚΜΝΟΡΤΥΧ"),    // Latin and Greek
-    ("ABEKMHOPCTYXIJS", "АВЕКМНОРСТУХІЈЅ"),  // Latin and Cyrillic
-    ("ΓΠΦ", "ГПФ"),                          // Greek and Cyrillic
-  )
-  for at, capital in capitals.char_list() {
-    expect are_one_family("{capital}", "{twins.char_list()[at]}")
-  }
-}
-
 // The groups in README.md, each with its Latin, Greek and Cyrillic capitals in that order.
 const alike: List<Text> = [
   "AΑА BΒВ CС EΕЕ FϜ GԌ HΗН IꞮΙІӀ JͿЈ KΚК MΜϺМ NΝ OΟО PΡР QԚ SЅ TΤТ VѴ",
@@ -97,6 +86,12 @@ test "any two capitals count as alike just when README.md groups them" {
   for _, matched in capitals.group_by(capital => key_of("{capital}")) {
     group = groups.first_where(group => group.contains("{matched[0]}")) else "{matched[0]}"
     expect matched == group.char_list().sorted()
+  }
+
+  for group in groups {
+    for one in group.chars {
+      for other in group.chars { expect are_one_family("{one}", "{other}") }
+    }
   }
 }
 

@@ -1,7 +1,5 @@
 import keys
-import tasks
 import server/scenarios
-import ./plain_sql { expect_refused, send }
 import ./scenes { add_institution, add_member, admin, merge, with_server }
 
 with scenarios
@@ -100,31 +98,5 @@ test "a merge that would give too many affiliations goes through once the extra 
     expect merge("institutions", ids[20], ids[0]).status() == 204
     expect merge("people", twin.id, ann.id).status() == 204
     expect ann.profile().affiliations.map(institution => Int(institution.id)) == ids[..20]
-  })
-}
-
-test "when two rows are merged into each other at once, one is kept" {
-  kind = each("people", "institutions")
-  with_server(() => {
-    for name in ["A", "B"] { _ = (add_member("", name), add_institution(name)) }
-    statuses = tasks.map_index(2, at => merge(kind, 1 + at, 2 - at).status())
-    expect statuses.sorted() == [204, 409]
-    expect admin().get("/{kind}").int_at("items.size") == 1
-  })
-}
-
-test "the database itself refuses a chain of merges, and a duplicate with a token" {
-  with_server(() => {
-    for name in ["A", "B", "C"] { _ = (add_member("", name), add_institution(name)) }
-    for kind in ["people", "institutions"] { expect merge(kind, 1, 2).status() == 204 }
-
-    expect_refused(
-      "institution_merges_are_flat",
-      "update institution set merged_into = 3 where id = 2",
-    )
-    expect_refused("duplicate_has_no_token", "update person set merged_into = 3 where id < 3")
-    expect send("update person set token_hash = null") == 3
-    expect_refused("person_merges_are_flat", "update person set merged_into = 3 where id = 2")
-    expect send("update person set merged_into = 3 where id < 3") == 2
   })
 }

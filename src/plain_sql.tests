@@ -1,6 +1,7 @@
 // Helpers that reach a scene's database without going through the server.
 import error
 import sql
+import unicode
 import server/db
 import server/test_db
 import ./scenes
@@ -13,7 +14,9 @@ pub fn send(statement: sql.Statement) -> Int {
 pub fn expect_refused(rule: Str, statement: sql.Statement) {
   var refusal = ""
   _ = send(statement) catch error.Error(problem) { refusal = "{problem.detail()}" }
-  expect refusal.contains(rule)
+
+  // One rule's name may be part of another's, so this looks for the whole word.
+  expect unicode.split_where(refusal, char => char is not 'a'..='z' | '_').has(rule)
 }
 
 // Submits a confirmed paper as the first release did, which stored nothing but its credits.

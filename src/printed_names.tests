@@ -3,22 +3,20 @@ import json
 import keys
 import server/scenarios
 import ./credits { Credits }
-import ./names { Printed }
-import ./plain_sql
 import ./scenes { Colleague, add_institution, add_member, admin, byline, start_paper, with_server }
 
 with scenarios
 with Keys, keys.KeyChecks = scenes.test_keys()
 
 // The first has NASA's grant G0, the next G1, and so on.
-fn funded(names: [(Str, Str)]) -> List<Colleague> {
+pub fn funded(names: [(Str, Str)]) -> List<Colleague> {
   nasa = add_institution("NASA")
   authors = names.map(((given, family)) => add_member(given, family))
   for at, author in authors { author.set_grants([(nasa, "G{at}")]) }
   authors
 }
 
-fn expect_text(paper: Str, listed: Str, credited: [Str]) {
+pub fn expect_text(paper: Str, listed: Str, credited: [Str]) {
   expect byline(paper) == listed
 
   awards = List.filled_by(credited.size, at => "G{at} to {credited[at]}").join("; ")
@@ -120,85 +118,6 @@ test "a suffix stays whole in a funding credit" {
     )
     expect_draft([("John", "Smith Jr."), ("Jack", "Stone Jr.")], "J. Smith Jr. and J. Stone Jr.", [
       "J. Smith Jr.", "J. Stone Jr.",
-    ])
-  })
-}
-
-test "a merged person isn't her own namesake" {
-  with_server(() => {
-    authors = funded([("Jane", "Roe"), ("J.", "Row"), ("Ann", "Young")])
-    (jane, paper) = (authors[0], scenes.submitted_paper(authors))
-    expect scenes.merge("people", authors[1].id, jane.id).status() == 204
-
-    expect jane.correct(paper, "Jane", "Roe").status() == 204
-    expect_text(paper, "J. Roe, J. Roe and A. Young", ["J.R.", "J.R.", "A.Y."])
-
-    expect jane.correct(paper, "Amy", "Young").status() == 204
-    expect_text(paper, "Amy Young, Amy Young and A. Young", ["Amy Young", "Amy Young", "A.Y."])
-
-    expect jane.correct(paper, "Ann", "Young").status() == 204
-    expect_text(paper, "Ann Young, Ann Young and A. Young", [
-      "Ann Young (author 1)",
-      "Ann Young (author 2)",
-      "A.Y.",
-    ])
-  })
-}
-
-test "a merged person's two entries are credited separately, even for a grant that both held" {
-  with_server(() => {
-    (jane, twin) = (add_member("Jane", "Roe"), add_member("J.", "Row"))
-    (ann, nasa) = (add_member("Ann", "Young"), add_institution("NASA"))
-    for holder in [jane, twin] { holder.set_grants([(nasa, "G0")]) }
-    ann.set_grants([(nasa, "G2")])
-    paper = scenes.submitted_paper([jane, twin, ann])
-    expect scenes.wording_of(paper).funding
-      == "This work was supported by NASA (G0 to J. Roe and J. Row; G2 to A.Y.)."
-
-    expect scenes.merge("people", twin.id, jane.id).status() == 204
-    expect jane.correct(paper, "Jane", "Roe").status() == 204
-    expect scenes.wording_of(paper).funding
-      == "This work was supported by NASA (G0 to J.R. and J.R.; G2 to A.Y.)."
-  })
-}
-
-// Submits a paper as an earlier release did, with each author's byline and funding credit.
-fn submitted_earlier(authors: [Colleague], as_printed: [(Str, Str)]) -> Text {
-  paper = scenes.confirmed_paper(authors)
-  var stored = json.decode<Credits>(admin().get(paper).json_at("credits"))
-  for at, (byline, in_funding) in as_printed {
-    stored.authors[at].printed = Printed { byline, in_funding }
-  }
-
-  plain_sql.submit_as_earlier_release(paper, json.encode(stored))
-  paper
-}
-
-test "an earlier submission keeps its faults, except in a name that its author corrects" {
-  with_server(() => {
-    authors = funded([("Wei (伟)", "Wang"), ("राम कुमार", "शर्मा")])
-    paper =
-      submitted_earlier(authors, [("W. 伟) Wang", "W.伟)W."), ("राम कुमार शर्मा", "रामकुमारशर्मा")])
-    expect_text(paper, "W. 伟) Wang and राम कुमार शर्मा", ["W.伟)W.", "रामकुमारशर्मा"])
-
-    expect authors[0].correct(paper, "Wei (伟)", "Wang").status() == 204
-    expect_text(paper, "W. Wang and राम कुमार शर्मा", ["W.W.", "रामकुमारशर्मा"])
-  })
-}
-
-test "a correction doesn't take what an earlier submission prints for someone else" {
-  with_server(() => {
-    authors = funded([("Robert (Bob)", "Fry"), ("John", "Smith Jr."), ("Ann", "Young")])
-    paper = submitted_earlier(authors, [("R. B. Fry", "R.B.F."), ("J. Smith Jr.", "J.S.J.")])
-
-    expect authors[2].correct(paper, "Rita Beth", "Fry").status() == 204
-    expect_text(paper, "R. B. Fry, J. Smith Jr. and Rita Beth Fry", [
-      "R.B.F.", "J.S.J.", "Rita Beth Fry",
-    ])
-
-    expect authors[2].correct(paper, "Jo Sue", "Jones").status() == 204
-    expect_text(paper, "R. B. Fry, J. Smith Jr. and J. S. Jones", [
-      "R.B.F.", "J.S.J.", "J. S. Jones",
     ])
   })
 }

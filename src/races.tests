@@ -1,4 +1,4 @@
-// Each pair of requests has to end as it would if one of them had come first.
+// Requests that are sent at once have to end as they would if they had come one at a time.
 import keys
 import tasks
 import server/scenarios
@@ -10,8 +10,8 @@ import ./scenes {
 with scenarios
 with Keys, keys.KeyChecks = scenes.test_keys()
 
-fn at_once(request: concurrent fn(Size) -> Int) -> List<Int> {
-  simulate(only: [], () => tasks.map_index(2, at => request(at)))
+fn at_once(request: concurrent fn(Size) -> Int, count: Size = 2) -> List<Int> {
+  simulate(only: [], () => tasks.map_index(count, at => request(at)))
 }
 
 test "a grant that's given to a duplicate during its merge isn't lost" {
@@ -100,5 +100,45 @@ test "a submission that races a merge has its order and its groups from the same
     expect statuses == [204, 204]
     shown = "{byline(paper)}, from {admin().get(paper).int_at("alphabetical_from")}"
     expect shown is "A. Lee and B. Kim, from 2" | "A. Li, A. Lee and B. Kim, from 3"
+  })
+}
+
+test "a withdrawal that races a submission either stops it or is refused" {
+  with_server(() => {
+    (ann, bo) = (add_member("Ann", "Lee"), add_member("Bo", "Kim"))
+    paper = confirmed_paper([ann, bo])
+    statuses = at_once(at => if at == 0 { ann.submit(paper) } else { bo.withdraw(paper) })
+    expect statuses.sorted() == [204, 409]
+  })
+}
+
+test "an author who is added during a submission isn't submitted unconfirmed" {
+  with_server(() => {
+    (ann, bo) = (add_member("Ann", "Lee"), add_member("Bo", "Kim"))
+    (paper, both) = (confirmed_paper([ann]), scenes.authors_json([ann.id, bo.id]))
+    statuses = at_once(at => {
+      if at == 0 { ann.submit(paper) } else { ann.client.put("{paper}/authors", both).status() }
+    })
+
+    expect statuses.sorted() == [204, 409]
+  })
+}
+
+test "corrections that are made at once are all kept" {
+  with_server(() => {
+    authors = ["A", "B", "C"].map(given => add_member(given, "Old"))
+    paper = scenes.submitted_paper(authors)
+    statuses = at_once(at => authors[at].correct(paper, "", "New{at}").status(), count: 3)
+    expect statuses == [204, 204, 204] and byline(paper) == "New0, New1 and New2"
+  })
+}
+
+test "when two rows are merged into each other at once, one is kept" {
+  kind = each("people", "institutions")
+  with_server(() => {
+    for name in ["A", "B"] { _ = (add_member("", name), add_institution(name)) }
+    statuses = at_once(at => merge(kind, 1 + at, 2 - at).status())
+    expect statuses.sorted() == [204, 409]
+    expect admin().get("/{kind}").int_at("items.size") == 1
   })
 }

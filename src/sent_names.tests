@@ -24,6 +24,39 @@ test "true names are accepted, and stored as they were sent" {
   })
 }
 
+test "a name can't add an author or a mark to a paper, or print as a blank" {
+  with_server(() => {
+    (john, jane) = (add_member("John", "Smith"), add_member("Jane", "Fry"))
+    john.set_affiliations([scenes.add_institution("JPL")])
+    (paper, draft) = (scenes.submitted_paper([john, jane]), start_paper([john, jane]))
+    before = (admin().get(paper).body, admin().get("/people").body)
+
+    forgeries: List<(Str, Str, Str)> = [
+      ("Jane", "Fry [1] and A. Ghost", "family"),
+      ("Jane", "Fry, A. Ghost", "family"),
+      ("Jane", "Fry and Ghost", "family"),
+      ("Jane", "Fry［1］", "family"),
+      ("Jane", "\u{3164}", "family"),
+      ("Ann and", "Fry", "given"),
+    ]
+    for (given, family, field) in forgeries {
+      body = name_json(given, family)
+      replies = [
+        jane.correct(paper, given, family),
+        jane.client.put("/people/{jane.id}/name", body),
+        admin().put("/people/{jane.id}/name", body),
+        admin().post("/people", body),
+      ]
+      for path in [paper, draft] { expect scenes.byline(path) == "J. Smith [1] and J. Fry" }
+      for reply in replies {
+        expect reply.status() == 400 and reply.text_at("field") == field
+      }
+    }
+
+    expect (admin().get(paper).body, admin().get("/people").body) == before
+  })
+}
+
 expect Given.of(each("and", "and Ann", "Ann and")) is none
 
 expect Family.of(each("and", "Fry\u{2800}and\u{2800}Ghost", "Fry a\u{fff9}nd Ghost", "\u{13441}"))
