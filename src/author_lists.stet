@@ -1,4 +1,5 @@
 // Who is on a draft: those whom the lead has placed, in order, and the rest, in no order.
+// lineups.stet turns that into the order that the draft shows.
 import ./appearances { are_first_appearances, first_appearances }
 import ./team { PersonId }
 

@@ -1,4 +1,5 @@
-// The routes by which a lead author starts a paper and chooses its authors.
+// A paper until it's submitted: its title, its lead and its author list. Its credits are rebuilt
+// for each request and never stored, so no edit or merge can leave them stale.
 import error
 import json { Json }
 import sql { Row }
@@ -10,7 +11,8 @@ import ./access { Administrator, Lead, Member }
 import ./author_lists { AuthorList }
 import ./confirmations
 import ./lines { Title }
-import ./papers
+import ./lineups { Lineup }
+import ./profiles
 import ./team { PaperId, PersonId }
 
 const max_authors = 500
@@ -39,14 +41,22 @@ fn set_title(lead: Lead, edit tx: Tx, new: NewTitle) {
   tx.must_change("update {draft} set title = {new.title}")
 }
 
-data NewAuthors is Json { person_ids: List<PersonId>, alphabetical_ids: List<PersonId> = [] }
+data NewLead is Json { person_id: PersonId }
 
-data Authorship is Row {
-  paper_id: PaperId,
-  position: Int,
-  person_id: PersonId,
-  is_alphabetical: Bool,
+fn set_lead(admin: Administrator, edit tx: Tx, id: PaperId, new: NewLead) {
+  draft = access.draft_to_manage(admin, edit tx, id)
+  person = tx.find<access.PersonKey>(access.people(), new.person_id)?.current_id else new.person_id
+  error.check(
+    access.is_author(edit tx, id, person),
+    "The lead has to be an author.",
+    code: "lead_not_listed",
+  )
+  tx.must_change("update {draft} set lead_id = {person}")
 }
+
+// ## The author list
+
+data NewAuthors is Json { person_ids: List<PersonId>, alphabetical_ids: List<PersonId> = [] }
 
 fn set_authors(lead: Lead, edit tx: Tx, new: NewAuthors) {
   sent = new.person_ids + new.alphabetical_ids
@@ -70,10 +80,10 @@ fn set_authors(lead: Lead, edit tx: Tx, new: NewAuthors) {
 
 fn replace_authors(lead: Lead, edit tx: Tx, authors: AuthorList) {
   // The new list is compared with the one that it replaces.
-  claim before papers.listed_authors(_, _) { store_authors never called }
+  claim before listed_authors(_, _) { store_authors never called }
   claim before access.end_confirmations(by, _, keeping) {
     by.paper == lead.paper
-      and last papers.listed_authors(_, lead.paper) returned listed
+      and last listed_authors(_, lead.paper) returned listed
       and keeping == confirmations.not_overtaken(listed, authors)
   }
 
@@ -81,9 +91,16 @@ fn replace_authors(lead: Lead, edit tx: Tx, authors: AuthorList) {
     store_authors(authors: authors) returned _ and access.end_confirmations returned _
   }
 
-  previous = papers.listed_authors(edit tx, lead.paper)
+  previous = listed_authors(edit tx, lead.paper)
   store_authors(lead, edit tx, authors)
   access.end_confirmations(lead, edit tx, keeping: confirmations.not_overtaken(previous, authors))
+}
+
+data Authorship is Row {
+  paper_id: PaperId,
+  position: Int,
+  person_id: PersonId,
+  is_alphabetical: Bool,
 }
 
 fn store_authors(lead: Lead, edit tx: Tx, authors: AuthorList) {
@@ -96,15 +113,28 @@ fn store_authors(lead: Lead, edit tx: Tx, authors: AuthorList) {
   }))
 }
 
-data NewLead is Json { person_id: PersonId }
+data Listed is Row { id: PersonId, is_alphabetical: Bool }
 
-fn set_lead(admin: Administrator, edit tx: Tx, id: PaperId, new: NewLead) {
-  draft = access.draft_to_manage(admin, edit tx, id)
-  person = tx.find<access.PersonKey>(access.people(), new.person_id)?.current_id else new.person_id
-  error.check(
-    access.is_author(edit tx, id, person),
-    "The lead has to be an author.",
-    code: "lead_not_listed",
+// Follows merges, so every id is a current one.
+fn listed_authors(edit tx: Tx, id: PaperId) -> AuthorList {
+  rows = tx.all<Listed>("""
+    select person.current_id as id, is_alphabetical from {access.authorships()}
+    join {access.people()} on person.id = person_id where paper_id = {id} order by position
+    """)
+  AuthorList(
+    placed: rows.filter(author => not author.is_alphabetical).map(author => author.id),
+    alphabetical: rows.filter(author => author.is_alphabetical).map(author => author.id),
   )
-  tx.must_change("update {draft} set lead_id = {person}")
+}
+
+pub fn rebuild_lineup(edit tx: Tx, id: PaperId) -> Lineup {
+  claim if succeeds {
+    last listed_authors(_, id) returned listed
+      and last profiles.load(_, listed.everyone()) returned people
+      and result == lineups.build(people[..listed.placed.size], people[listed.placed.size..])
+  }
+
+  listed = listed_authors(edit tx, id)
+  people = profiles.load(edit tx, listed.everyone())
+  lineups.build(people[..listed.placed.size], people[listed.placed.size..])
 }

@@ -5,7 +5,12 @@ import ./credits { Credits }
 import ./team { PersonId, Profile }
 import ./wording { MarkStyle }
 
-// `alphabetical_from` is the first alphabetical author's position, counted from one.
+// All that's needed to print a paper's credits. A draft stores only an AuthorList, which is the ids
+// that its lead chose, and gets a new Lineup from their profiles each time. Submitting stores that
+// Lineup for good, and a Submission is the row that holds it.
+//
+// `alphabetical_from` is the first alphabetical author's position, counted from one. A draft always
+// has today's `mark_style`, but a submitted paper has to go on printing its marks as it did then.
 pub data Lineup { credits: Credits, alphabetical_from: Int?, mark_style: MarkStyle }
 
 pub fn build(placed: [Profile], alphabetical: [Profile]) -> Lineup {

@@ -10,6 +10,7 @@ import server/db { Db }
 import server/http
 import ./access { Role }
 import ./database
+import ./request_limits
 import ./submissions
 import ./confirmations
 import ./drafts
@@ -62,7 +63,7 @@ pub fn main() {
   opened.migrate<database.Migrations>()
 
   // A transaction is idle while its paper's credits are being built.
-  opened.idle_transaction_timeout = papers.max_build_time
+  opened.idle_transaction_timeout = request_limits.max_build_time
 
   // Up to four cores serve requests. They share what's created above, and the database's
   // connections. Each has its own copy of anything that's created inside this call.

@@ -1,5 +1,4 @@
-// The routes that read papers. A draft's credits are rebuilt for each request and never stored, so
-// no edit or merge can leave them stale.
+// The routes that read papers.
 import error
 import format
 import json { Json }
@@ -10,22 +9,17 @@ import server/owned
 import server/row
 import server/verbs { Verbs }
 import ./access { Insider }
-import ./author_lists { AuthorList }
 import ./confirmations
 import ./credits { Credits }
-import ./lineups { Lineup }
-import ./profiles
+import ./drafts
+import ./request_limits
+import ./submissions
 import ./team { PaperId, Person, PersonId }
-import ./wording { MarkStyle, Wording }
-
-pub const max_build_time = 10s
-
-// For the routes that handle a paper's whole credits, which can be tens of megabytes.
-pub const whole_credits = http.Options { cpu: max_build_time, memory: 1 << 30 }
+import ./wording { Wording }
 
 pub fn add_routes(edit router: http.Router<access.Bearer>) {
   router.read("GET /papers", list)
-  router.with(whole_credits, group => group.query("GET /papers/:id", show))
+  router.with(request_limits.whole_credits, group => group.query("GET /papers/:id", show))
 }
 
 type Status = draft | submitted
@@ -95,12 +89,12 @@ fn show(_: Insider, edit tx: Tx, id: PaperId) -> Paper {
     last find_summary(_, id) returned summary
       and result.summary == format.Flat(summary)
       and match summary.status {
-        :submitted => last submitted_lineup(_, id) returned some(stored)
+        :submitted => last submissions.submitted_lineup(_, id) returned some(stored)
           and result.credits == stored.credits
           and result.alphabetical_from == stored.alphabetical_from
           and result.text == wording.of(result.credits, stored.mark_style)
           and result.missing_confirmations.is_empty()
-        :draft => last rebuild_lineup(_, id) returned rebuilt
+        :draft => last drafts.rebuild_lineup(_, id) returned rebuilt
           and result.credits == rebuilt.credits
           and result.alphabetical_from == rebuilt.alphabetical_from
           and result.text == wording.of(result.credits, rebuilt.mark_style)
@@ -111,9 +105,9 @@ fn show(_: Insider, edit tx: Tx, id: PaperId) -> Paper {
 
   summary = find_summary(edit tx, id)
   (shown, missing_confirmations) = match summary.status {
-    :submitted => (row.required(submitted_lineup(edit tx, id)), List<Person>())
+    :submitted => (row.required(submissions.submitted_lineup(edit tx, id)), List<Person>())
     :draft => {
-      rebuilt = rebuild_lineup(edit tx, id)
+      rebuilt = drafts.rebuild_lineup(edit tx, id)
       missing = confirmations.missing(rebuilt.credits, confirmations.load(edit tx, id))
       (rebuilt, missing)
     }
@@ -130,47 +124,4 @@ fn show(_: Insider, edit tx: Tx, id: PaperId) -> Paper {
 
 fn find_summary(edit tx: Tx, id: PaperId) -> Summary {
   error.found(tx.find<Summary>(summaries(), id))
-}
-
-data Submission is Row {
-  credits: json.AsText<Credits>,
-  alphabetical_from: Int?,
-  mark_style: MarkStyle,
-}
-
-pub fn submitted_lineup(edit tx: Tx, id: PaperId) -> Lineup? {
-  stored = try tx.one<Submission>("""
-    select credits, alphabetical_from, mark_style from {access.submissions()} where paper_id = {id}
-    """)
-  Lineup {
-    credits: stored.credits.value,
-    alphabetical_from: stored.alphabetical_from,
-    mark_style: stored.mark_style,
-  }
-}
-
-pub fn rebuild_lineup(edit tx: Tx, id: PaperId) -> Lineup {
-  claim if succeeds {
-    last listed_authors(_, id) returned listed
-      and last profiles.load(_, listed.everyone()) returned people
-      and result == lineups.build(people[..listed.placed.size], people[listed.placed.size..])
-  }
-
-  listed = listed_authors(edit tx, id)
-  people = profiles.load(edit tx, listed.everyone())
-  lineups.build(people[..listed.placed.size], people[listed.placed.size..])
-}
-
-data Listed is Row { id: PersonId, is_alphabetical: Bool }
-
-// Follows merges, so every id is a current one.
-pub fn listed_authors(edit tx: Tx, id: PaperId) -> AuthorList {
-  rows = tx.all<Listed>("""
-    select person.current_id as id, is_alphabetical from {access.authorships()}
-    join {access.people()} on person.id = person_id where paper_id = {id} order by position
-    """)
-  AuthorList(
-    placed: rows.filter(author => not author.is_alphabetical).map(author => author.id),
-    alphabetical: rows.filter(author => author.is_alphabetical).map(author => author.id),
-  )
 }
