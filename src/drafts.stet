@@ -10,6 +10,7 @@ import server/verbs { Verbs }
 import ./access { Administrator, Lead, Member }
 import ./author_lists { AuthorList }
 import ./confirmations
+import ./current_ids
 import ./lines { Title }
 import ./lineups { Lineup }
 import ./profiles
@@ -29,7 +30,7 @@ data Added is Json { id: PaperId }
 
 fn start(member: Member, edit tx: Tx, new: NewTitle) -> Created<Added> {
   lead = access.add_paper(member, edit tx, new.title)
-  set_authors(lead, edit tx, NewAuthors { person_ids: [member.id] })
+  replace_authors(lead, edit tx, AuthorList(placed: [member.id], alphabetical: []))
   Created(Added { id: lead.paper })
 }
 
@@ -45,13 +46,15 @@ data NewLead is Json { person_id: PersonId }
 
 fn set_lead(admin: Administrator, edit tx: Tx, id: PaperId, new: NewLead) {
   draft = access.draft_to_manage(admin, edit tx, id)
-  person = tx.find<access.PersonKey>(access.people(), new.person_id)?.current_id else new.person_id
-  error.check(
-    access.is_author(edit tx, id, person),
-    "The lead has to be an author.",
-    code: "lead_not_listed",
-  )
+
+  // An unknown id isn't an author's, and is refused as that.
+  person = current_ids.of_people(edit tx, [new.person_id]).of(new.person_id)
+  check_lead_is_listed(access.is_author(edit tx, id, person))
   tx.must_change("update {draft} set lead_id = {person}")
+}
+
+fn check_lead_is_listed(is_listed: Bool) {
+  error.check(is_listed, "The lead has to be an author.", code: "lead_not_listed")
 }
 
 // ## The author list
@@ -59,21 +62,20 @@ fn set_lead(admin: Administrator, edit tx: Tx, id: PaperId, new: NewLead) {
 data NewAuthors is Json { person_ids: List<PersonId>, alphabetical_ids: List<PersonId> = [] }
 
 fn set_authors(lead: Lead, edit tx: Tx, new: NewAuthors) {
-  sent = new.person_ids + new.alphabetical_ids
-  known =
-    tx.all<access.PersonKey>("select id, current_id from {access.people()} where id = any({sent})")
-  current = Map.of(known, key => (key.id, key.current_id))
+  current = current_ids.of_people(edit tx, new.person_ids + new.alphabetical_ids)
   authors = AuthorList(
-    placed: new.person_ids.map(id => current.get(id) else id),
-    alphabetical: new.alphabetical_ids.map(id => current.get(id) else id),
+    placed: new.person_ids.map(id => current.of(id)),
+    alphabetical: new.alphabetical_ids.map(id => current.of(id)),
   )
+
+  // Unknown ids count toward the limit, so a list that's too long is refused as that first.
   error.check(
     authors.everyone().size <= max_authors,
     "A paper may have up to {max_authors} authors.",
     code: "too_many",
   )
-  error.check(sent.all(id => current.has(id)), "There's no such person.", code: "unknown_person")
-  error.check(authors.has(lead.id), "The lead has to be an author.", code: "lead_not_listed")
+  error.check(current.are_all_known, "There's no such person.", code: "unknown_person")
+  check_lead_is_listed(authors.has(lead.id))
 
   replace_authors(lead, edit tx, authors)
 }

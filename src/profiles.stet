@@ -7,6 +7,7 @@ import server/http
 import server/verbs { Verbs }
 import ./access { Insider, ProfileEditor }
 import ./appearances { first_appearances }
+import ./current_ids { CurrentIds }
 import ./lines { FilledLine }
 import ./profile_rows { AffiliationRow, GrantRow, PersonRow }
 import ./team { Institution, InstitutionId, PersonId, Profile }
@@ -42,16 +43,16 @@ fn read_rows(edit tx: Tx, ids: [PersonId]) -> profile_rows.Rows {
     join {access.people()} kept on kept.id = asked.current_id
     where asked.id = any({ids})
     """)
-  current_ids = people.map(person => person.id)
+  kept_ids = people.map(person => person.id)
   affiliations = tx.all<AffiliationRow>("""
     select person_id, institution.current_id as institution_id
     from {access.affiliations()} join {access.institutions()} on institution.id = institution_id
-    where person_id = any({current_ids}) order by position
+    where person_id = any({kept_ids}) order by position
     """)
   grants = tx.all<GrantRow>("""
     select person_id, institution.current_id as funder_id, award
     from {access.grants()} join {access.institutions()} on institution.id = funder_id
-    where person_id = any({current_ids}) order by position
+    where person_id = any({kept_ids}) order by position
     """)
   named = affiliations.map(row => row.institution_id) + grants.map(row => row.funder_id)
   institutions = tx.all<Institution>(
@@ -64,11 +65,40 @@ fn read_rows(edit tx: Tx, ids: [PersonId]) -> profile_rows.Rows {
 // ## Writing
 
 data NewAffiliations is Json { institution_ids: List<InstitutionId> }
-data StoredAffiliation is Row { person_id: PersonId, position: Int, institution_id: InstitutionId }
 
 fn set_affiliations(editor: ProfileEditor, edit tx: Tx, new: NewAffiliations) {
-  current = current_ids_of(edit tx, new.institution_ids)
-  ids = first_appearances(new.institution_ids.map(id => current[id]))
+  current = known_institutions(edit tx, new.institution_ids)
+  store_affiliations(editor, edit tx, new.institution_ids.map(id => current.of(id)))
+}
+
+data NewGrant is Json { funder_id: InstitutionId, award: FilledLine }
+data NewGrants is Json { grants: List<NewGrant> }
+
+fn set_grants(editor: ProfileEditor, edit tx: Tx, new: NewGrants) {
+  current = known_institutions(edit tx, new.grants.map(grant => grant.funder_id))
+  store_grants(editor, edit tx, new.grants.map(grant => (current.of(grant.funder_id), grant.award)))
+}
+
+fn known_institutions(edit tx: Tx, sent: [InstitutionId]) -> CurrentIds<InstitutionId> {
+  current = current_ids.of_institutions(edit tx, sent)
+  error.check(current.are_all_known, "There's no such institution.", code: "unknown_institution")
+  current
+}
+
+// Adds a duplicate's affiliations and grants after the person's own.
+pub fn absorb(editor: ProfileEditor, edit tx: Tx, duplicate: PersonId) {
+  both = load(edit tx, [editor.person, duplicate])
+  affiliations = both.flat_map(profile => profile.affiliations)
+  grants = both.flat_map(profile => profile.grants)
+  store_affiliations(editor, edit tx, affiliations.map(institution => institution.id))
+  store_grants(editor, edit tx, grants.map(grant => (grant.funder.id, grant.award)))
+}
+
+data StoredAffiliation is Row { person_id: PersonId, position: Int, institution_id: InstitutionId }
+
+// The ids have to be current ones, so that a repeat counts once toward the limit.
+fn store_affiliations(editor: ProfileEditor, edit tx: Tx, listed: [InstitutionId]) {
+  ids = first_appearances(listed)
   error.check(
     ids.size <= max_affiliations,
     "A person may have up to {max_affiliations} affiliations.",
@@ -82,17 +112,16 @@ fn set_affiliations(editor: ProfileEditor, edit tx: Tx, new: NewAffiliations) {
   }
 }
 
-data NewGrant is Json, Row { funder_id: InstitutionId, award: FilledLine }
-data NewGrants is Json { grants: List<NewGrant> }
-data StoredGrant is Row { person_id: PersonId, position: Int, grant: NewGrant }
+data StoredGrant is Row {
+  person_id: PersonId,
+  position: Int,
+  funder_id: InstitutionId,
+  award: FilledLine,
+}
 
-fn set_grants(editor: ProfileEditor, edit tx: Tx, new: NewGrants) {
-  current = current_ids_of(edit tx, new.grants.map(grant => grant.funder_id))
-  grants = first_appearances(new.grants.map(grant => NewGrant {
-    ..grant,
-    funder_id: current[grant.funder_id],
-  }))
-
+// Each is a funder's current id and an award number.
+fn store_grants(editor: ProfileEditor, edit tx: Tx, listed: [(InstitutionId, FilledLine)]) {
+  grants = first_appearances(listed)
   error.check(
     grants.size <= max_grants,
     "A person may have up to {max_grants} grants.",
@@ -101,36 +130,7 @@ fn set_grants(editor: ProfileEditor, edit tx: Tx, new: NewGrants) {
 
   rows = access.grants_to_edit(editor)
   tx.execute("delete from {rows}")
-  for position, grant in grants {
-    tx.insert(rows, StoredGrant { person_id: editor.person, position, grant })
+  for position, (funder_id, award) in grants {
+    tx.insert(rows, StoredGrant { person_id: editor.person, position, funder_id, award })
   }
-}
-
-// Adds a duplicate's affiliations and grants after the person's own.
-pub fn absorb(editor: ProfileEditor, edit tx: Tx, duplicate: PersonId) {
-  both = load(edit tx, [editor.person, duplicate])
-  institution_ids =
-    both.flat_map(profile => profile.affiliations.map(institution => institution.id))
-  grants = both.flat_map(profile => profile.grants.map(grant => NewGrant {
-    funder_id: grant.funder.id,
-    award: grant.award,
-  }))
-
-  set_affiliations(editor, edit tx, NewAffiliations { institution_ids })
-  set_grants(editor, edit tx, NewGrants { grants })
-}
-
-data InstitutionKey is Row { id: InstitutionId, current_id: InstitutionId }
-
-fn current_ids_of(edit tx: Tx, ids: [InstitutionId]) -> Map<InstitutionId, InstitutionId> {
-  known = tx.all<InstitutionKey>(
-    "select id, current_id from {access.institutions()} where id = any({ids})"
-  )
-  current = Map.of(known, key => (key.id, key.current_id))
-  error.check(
-    ids.all(id => current.has(id)),
-    "There's no such institution.",
-    code: "unknown_institution",
-  )
-  current
 }

@@ -39,6 +39,10 @@ test "a list that's refused changes nothing" {
     expect ann.client.put("{path}/grants", scenes.grants_json(grants)).text_at("code") == "too_many"
     expect ann.client.put("{path}/affiliations", scenes.affiliations_json([99])).status() == 400
     expect ann.client.put("{path}/grants", scenes.grants_json([(99, "A")])).status() == 400
+
+    // Unlike in an author list, an unknown id is refused before the list's length is.
+    refusal = ann.client.put("{path}/affiliations", scenes.affiliations_json(ids + [99]))
+    expect refusal.text_at("code") == "unknown_institution"
     expect ann.profile() == before
   })
 }
